@@ -1,0 +1,13 @@
+# Notes
+
+## Open questions
+- Does a split give parts of exact sizes, or send each unit to a part by chance? SPEC.md doesn't say, so there's a call for each.
+- Should a drawn table drop the categories that got no units? It keeps them at 0, so that tables line up by position.
+
+## What must always hold
+1. The parts of a split add back to the original in every category.
+2. A fixed-size subsample has exactly that size.
+3. A subsample or a thinning never takes more than a category holds, and no count is ever negative.
+4. Each rung of a ladder is contained in the one above it.
+5. Draws are fair: a result is as likely as it would be if every unit were listed and drawn by hand, however large the counts are.
+6. The time that a draw takes depends on the number of categories, even when they hold billions of units.
