@@ -1,0 +1,23 @@
+fn words() -> Tally<Text> {
+  from_map(Map<Text, Int>.of_pairs([("the", 5_000_000_000), ("zyzzyva", 0), ("cat", 70_000)]))
+}
+
+test "a table keeps its categories, their order and their counts" {
+  expect words().categories() == ["the", "zyzzyva", "cat"]
+  expect words().counts == [5_000_000_000, 0, 70_000] and words().total == 5_000_070_000
+  expect words().get("cat") == 70_000 and words().get("zyzzyva") == 0
+  expect words().get("dog") is none
+}
+
+test "a map comes back as it went in" (entries: List<(Text, u32)>) {
+  counts = Map.of(entries, ((word, count)) => (word, Int(count)))
+  tally = from_map(counts)
+  expect tally.to_map() == counts and tally.to_map().keys() == counts.keys()
+  expect counts.all((word, count) => tally.get(word) == count)
+}
+
+expect from_counts([4, 0, 9]).categories() == [0, 1, 2]
+expect from_counts([]).total == 0
+expect from_counts([Int.max_value() - 1, 1]).total == Int.max_value()
+expect from_counts([Int.max_value(), 1]) fails :total_too_large
+expect from_counts([3, -1]) fails :negative_count(1)
