@@ -1,0 +1,106 @@
+// Says how many units of a sample fall on the left, when they're picked from two sides without
+// being put back.
+
+import random { Rng }
+import ./logarithms { factorial_bend, ln_ratio }
+import ./rejection { Peak }
+
+// Up to this many units, picking each one is quicker than rejection.
+const few_units = 24
+
+// Picks `size` of the `left + right` units, and returns how many of those were on the left.
+pub fn draw(left: Int, right: Int, size: Int, edit rng: Rng) -> Int {
+  require left >= 0, right >= 0, 0 <= size <= left + right <= Int.max_value()
+  claim 0 <= result <= left and 0 <= size - result <= right
+
+  total = left + right
+  unpicked = total - size
+  fewest = min(min(left, right), min(size, unpicked))
+  if fewest > few_units { return by_rejection(likeliest(left, right, size), edit rng) }
+
+  // It makes no difference whether a sample is laid over the sides or a side over the sample, so
+  // only the smallest of the four groups needs to be placed.
+  if fewest == size {
+    one_by_one(size, left, total, edit rng)
+  } else if fewest == left {
+    one_by_one(left, size, total, edit rng)
+  } else if fewest == right {
+    size - one_by_one(right, size, total, edit rng)
+  } else {
+    left - one_by_one(unpicked, left, total, edit rng)
+  }
+}
+
+// Picks `picks` of `total` units, and returns how many of them were among the `marked` ones.
+fn one_by_one(picks: Int, marked: Int, total: Int, edit rng: Rng) -> Int {
+  require 0 <= picks <= total, 0 <= marked <= total
+  claim 0 <= result <= marked and 0 <= picks - result <= total - marked
+
+  var hits = 0
+  for picked in 0..picks {
+    invariant 0 <= hits <= marked and 0 <= picked - hits <= total - marked
+
+    hits += Int(rng.below(total - picked) < marked - hits)
+  }
+
+  hits
+}
+
+// One way for a sample to fall.
+data Outcome { picked_left: Int, picked_right: Int, unpicked_left: Int, unpicked_right: Int }
+  where picked_left >= 0 and picked_right >= 0 and unpicked_left >= 0 and unpicked_right >= 0,
+    picked_left + picked_right + unpicked_left + unpicked_right <= Int.max_value()
+
+fn likeliest(left: Int, right: Int, size: Int) -> Outcome {
+  require left >= 0, right >= 0, 0 <= size <= left + right <= Int.max_value()
+
+  picked_left = Int((i128(size) + 1) * (i128(left) + 1) / (i128(left) + right + 2))
+  picked_right = size - picked_left
+  Outcome {
+    picked_left,
+    picked_right,
+    unpicked_left: left - picked_left,
+    unpicked_right: right - picked_right,
+  }
+}
+
+fn by_rejection(mode: Outcome, edit rng: Rng) -> Int {
+  slope = mode.slope()
+  mode.peak().draw(edit rng, count => mode.ln_height(count, slope))
+}
+
+// Returns the outline of the distribution in which this is the likeliest outcome.
+fn Outcome.peak(self) -> Peak {
+  left = F64(@picked_left + @unpicked_left)
+  right = F64(@picked_right + @unpicked_right)
+  picked = F64(@picked_left + @picked_right)
+  unpicked = F64(@unpicked_left + @unpicked_right)
+  total = left + right
+  imbalance = i128(@unpicked_left) * @picked_right - i128(@picked_left) * @unpicked_right
+
+  Peak {
+    lowest: @picked_left - min(@picked_left, @unpicked_right),
+    mode: @picked_left,
+    highest: @picked_left + min(@unpicked_left, @picked_right),
+    mean_past_mode: F64(imbalance) / total,
+    variance: left * right * picked * unpicked / (total * total * (total - 1.0)),
+  }
+}
+
+// Returns the logarithm of how much likelier it is than this outcome that `count` units are picked
+// on the left. An outcome's chance is inversely proportional to the factorials of its four numbers.
+fn Outcome.ln_height(self, count: Int, slope: F64) -> F64 {
+  moved = count - @picked_left
+  F64(moved) * slope
+    - factorial_bend(@picked_left, @picked_left + moved)
+    - factorial_bend(@picked_right, @picked_right - moved)
+    - factorial_bend(@unpicked_left, @unpicked_left - moved)
+    - factorial_bend(@unpicked_right, @unpicked_right + moved)
+}
+
+// Returns the slope of the lines that `factorial_bend` leaves out of `ln_height`.
+fn Outcome.slope(self) -> F64 {
+  falling = (i128(@unpicked_left) + 1) * (i128(@picked_right) + 1)
+  rising = (i128(@picked_left) + 1) * (i128(@unpicked_right) + 1)
+  ln_ratio(F64(falling), F64(rising), F64(falling - rising))
+}

@@ -1,0 +1,45 @@
+import ./fairness { follows, follows_bell, ln_choose, weights_from }
+
+const most = Int.max_value()
+
+// Counts the samples that have each number of units on the left.
+fn exact_weights(left: Int, right: Int, size: Int) -> Map<Int, F64> {
+  weights_from(max(0, size - right), min(left, size), count => {
+    ln_choose(left, count) + ln_choose(right, size - count)
+  })
+}
+
+test "a draw is fair whichever group has few units" {
+  (left, right, size) =
+    each((40, 60, 7), (7, 93, 40), (93, 7, 40), (40, 60, 93), (most / 3, most / 2, 9))
+  expect follows(exact_weights(left, right, size), (edit rng) => draw(left, right, size, edit rng))
+}
+
+test "a draw by rejection is fair" {
+  (left, right, size) = each(
+    (25, 25, 25),
+    (30, 400, 380),
+    (2000, 2100, 2048),
+    (30, 5000, 40),
+    (5000, 30, 40),
+    (3_000_000_000, 7_000_000_000, 100),
+    (most / 50, most - most / 50, 60),
+    (most / 2, most - most / 2, most - 200),
+  )
+
+  expect follows(exact_weights(left, right, size), (edit rng) => draw(left, right, size, edit rng))
+}
+
+test "a draw of billions or more is fair" {
+  total = each(30_000_000_000, 3_000_000_000_000_000, most)
+  (left, size) = (total / 3, total / 4)
+  variance = F64(total) * (1.0 / 3.0) * (2.0 / 3.0) * (1.0 / 4.0) * (3.0 / 4.0)
+  expect follows_bell(total / 12, variance, (edit rng) => draw(left, total - left, size, edit rng))
+}
+
+// Among so many units, each of the few on the left is picked a third of the time, as if by itself.
+test "a rare side gets its share of a huge sample" {
+  left = each(3, 100)
+  weights = weights_from(0, left, count => ln_choose(left, count) - F64(count) * 2.0.ln())
+  expect follows(weights, (edit rng) => draw(left, most - left, most / 3, edit rng))
+}
