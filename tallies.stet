@@ -2,6 +2,9 @@
 
 pub module
 
+import random { Rng }
+import ./sampling/subtotals
+
 // A table of counts. It never changes once it's made.
 pub type Tally<Category: Key + Copy + Owned> {
   // Every table that's drawn from this one shares these, so a draw copies and hashes no names.
@@ -17,13 +20,17 @@ pub type Tally<Category: Key + Copy + Owned> {
 pub Tally is Equal
 
 // Why a table or a request was refused. A position counts from 0.
-pub type Refusal = negative_count(position: Int) | total_too_large
+pub type Refusal =
+  | negative_count(position: Int)
+  | total_too_large
+  | size_out_of_range(size: Int, total: Int)
 
 pub Refusal is Shown {
   fn text(self) -> Text {
     match self {
       :negative_count(position) => "the count at position {position} is negative"
       :total_too_large => "the counts add up to more than {Int.max_value()}"
+      :size_out_of_range(size, total) => "can't draw {size} units from a table that holds {total}"
     }
   }
 }
@@ -69,6 +76,31 @@ pub fn Tally.to_map(self) -> Map<Category, Int> {
   var counts = Map<Category, Int>()
   for at, category in @categories() { counts[category] = @counts[at] }
   counts
+}
+
+// Picks exactly `size` units without putting any back. Every set of that many is equally likely.
+pub fn Tally.subsample(self, size: Int, edit rng: Rng) -> Tally<Category> fails Refusal {
+  claim succeeds == (0 <= size <= @total)
+  claim if succeeds { result.total == size and result.is_within(self) }
+
+  @check_size(size)
+  @pick(size, edit rng)
+}
+
+fn Tally.check_size(self, size: Int) fails Refusal {
+  if size < 0 or size > @total { fail :size_out_of_range(size, @total) }
+}
+
+fn Tally.pick(self, size: Int, edit rng: Rng) -> Tally<Category> {
+  require 0 <= size <= @total
+  claim result.total == size and result.is_within(self)
+
+  Tally { names: @names, counts: subtotals.pick(@counts, size, edit rng), total: size }
+}
+
+// Whether this table has the same categories as `whole`, in the same order, and no more of any.
+pub spec fn Tally.is_within(self, whole: Tally<Category>) -> Bool {
+  identical(@names, whole.names) and subtotals.fits_in(@counts, whole.counts)
 }
 
 // Whether these counts can make a table.

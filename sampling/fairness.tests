@@ -7,7 +7,10 @@ const draws = 20_000
 
 // Whether `draw` gives its outcomes in proportion to their weights, by Pearson's chi-squared test.
 // An outcome that has no weight fails it at once.
-pub fn follows<T: Key + Copy + Owned>(weights: Map<T, F64>, draw: fn(edit Rng) -> T) -> Bool {
+pub fn follows<T: Key + Copy + Owned, E>(
+  weights: Map<T, F64>,
+  draw: fn(edit Rng) -> T fails E,
+) -> Bool fails E {
   var rng = random.new(2027), seen = Map<T, Int>()
   for _ in 0..draws { seen.increment(draw(edit rng)) }
   if seen.any((outcome, _) => not weights.has(outcome)) { return false }
@@ -37,7 +40,8 @@ fn critical_value(freedom: Int) -> F64 {
 
 // Whether `draw` follows a bell curve, as a very wide distribution does. Its last two bits have to
 // be even too, which they wouldn't be if a count past 2^53 had gone through a float.
-pub fn follows_bell(mean: Int, variance: F64, draw: fn(edit Rng) -> Int) -> Bool {
+pub fn follows_bell<E>(mean: Int, variance: F64, draw: fn(edit Rng) -> Int fails E) -> Bool
+    fails E {
   var weights = Map<(Int, Int), F64>()
   for quarter in -28..28 {
     chance = (F64(quarter + 1) / 32.0.sqrt()).erf() - (F64(quarter) / 32.0.sqrt()).erf()
