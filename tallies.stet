@@ -24,6 +24,7 @@ pub type Refusal =
   | negative_count(position: Int)
   | total_too_large
   | size_out_of_range(size: Int, total: Int)
+  | rung_too_large(position: Int)
 
 pub Refusal is Shown {
   fn text(self) -> Text {
@@ -31,6 +32,7 @@ pub Refusal is Shown {
       :negative_count(position) => "the count at position {position} is negative"
       :total_too_large => "the counts add up to more than {Int.max_value()}"
       :size_out_of_range(size, total) => "can't draw {size} units from a table that holds {total}"
+      :rung_too_large(position) => "the rung at position {position} is larger than the one above it"
     }
   }
 }
@@ -87,6 +89,35 @@ pub fn Tally.subsample(self, size: Int, edit rng: Rng) -> Tally<Category> fails 
   @pick(size, edit rng)
 }
 
+// Returns a subsample of each size, each drawn from the one before it, so the largest size has to
+// come first. Taken by itself, every rung is a fair subsample of this table.
+pub fn Tally.ladder(self, sizes: [Int], edit rng: Rng) -> List<Tally<Category>> fails Refusal {
+  claim succeeds
+    == every at, size in sizes { 0 <= size <= @total and (at == 0 or size <= sizes[at - 1]) }
+  claim if succeeds { @are_subsamples(result, sizes) }
+  claim if succeeds {
+    every at in 1..result.size { result[at].is_within(result[at - 1]) }
+  }
+
+  for at, size in sizes {
+    @check_size(size)
+    if at > 0 and size > sizes[at - 1] { fail :rung_too_large(at) }
+  }
+
+  var rungs = List<Tally<Category>>()
+  for size in sizes {
+    rung = if rungs.last() is some(above) {
+      above.pick(size, edit rng)
+    } else {
+      @pick(size, edit rng)
+    }
+
+    rungs.push(rung)
+  }
+
+  rungs
+}
+
 fn Tally.check_size(self, size: Int) fails Refusal {
   if size < 0 or size > @total { fail :size_out_of_range(size, @total) }
 }
@@ -101,6 +132,12 @@ fn Tally.pick(self, size: Int, edit rng: Rng) -> Tally<Category> {
 // Whether this table has the same categories as `whole`, in the same order, and no more of any.
 pub spec fn Tally.is_within(self, whole: Tally<Category>) -> Bool {
   identical(@names, whole.names) and subtotals.fits_in(@counts, whole.counts)
+}
+
+// Whether there's a table of each size, and each is within this one.
+pub spec fn Tally.are_subsamples(self, tables: [Tally<Category>], sizes: [Int]) -> Bool {
+  tables.size == sizes.size
+    and every at, drawn in tables { drawn.total == sizes[at] and drawn.is_within(self) }
 }
 
 // Whether these counts can make a table.

@@ -1,0 +1,49 @@
+import random
+import tallies
+import ../sampling/fairness { follows }
+import ./by_hand { Piles, every_deal }
+import ./inputs { Amount, is_contained, table_of }
+
+test "each rung has its size, and fits in the one above" (
+  amounts: List<Amount>,
+  wanted: List<Amount>,
+  seed: u64,
+) {
+  var rng = random.new(seed), above = table_of(amounts)
+  sizes = wanted.map(amount => amount.up_to(above.total)).sorted().reversed()
+  rungs = above.ladder(sizes, edit rng)
+  expect rungs.map(rung => rung.counts.sum()) == sizes
+  for rung in rungs {
+    expect is_contained(rung, above)
+    above = rung
+  }
+}
+
+// The first pile is the units that reach the lower rung, and the second those that stop at the
+// upper.
+fn rungs_of_five_and_two(piles: Piles) -> Piles? {
+  if piles[0].sum() != 2 or piles[1].sum() != 3 { return none }
+  [List.filled_by(piles[0].size, at => piles[0][at] + piles[1][at]), piles[0]]
+}
+
+test "a ladder is as likely as one that's picked by hand" {
+  whole = tallies.from_counts([3, 1, 4])
+  weights = every_deal(whole.counts, [1.0, 1.0, 1.0], rungs_of_five_and_two)
+  expect follows(weights, (edit rng) => whole.ladder([5, 2], edit rng).map(rung => rung.counts))
+}
+
+test "a rung may be the whole table, the same as the one above, or empty" {
+  var rng = random.new(1)
+  whole = tallies.from_counts([600, 400])
+  rungs = whole.ladder([1000, 500, 500, 0], edit rng)
+  expect rungs[0] == whole and rungs[1] == rungs[2] and rungs[3].counts == [0, 0]
+  expect whole.ladder([], edit rng).is_empty()
+}
+
+test "a ladder that can't be nested is refused" {
+  var rng = random.new(1)
+  whole = tallies.from_counts([6, 4])
+  expect whole.ladder([8, 3, 4], edit rng) fails :rung_too_large(2)
+  expect whole.ladder([11, 3], edit rng) fails :size_out_of_range(11, 10)
+  expect whole.ladder([8, -1], edit rng) fails :size_out_of_range(-1, 10)
+}
