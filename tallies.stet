@@ -3,6 +3,7 @@
 pub module
 
 import random { Rng }
+import ./sampling/part_sizes
 import ./sampling/subtotals
 
 // A table of counts. It never changes once it's made.
@@ -25,6 +26,8 @@ pub type Refusal =
   | total_too_large
   | size_out_of_range(size: Int, total: Int)
   | rung_too_large(position: Int)
+  | wrong_sum_of_sizes(total: Int)
+  | no_parts
 
 pub Refusal is Shown {
   fn text(self) -> Text {
@@ -33,6 +36,8 @@ pub Refusal is Shown {
       :total_too_large => "the counts add up to more than {Int.max_value()}"
       :size_out_of_range(size, total) => "can't draw {size} units from a table that holds {total}"
       :rung_too_large(position) => "the rung at position {position} is larger than the one above it"
+      :wrong_sum_of_sizes(total) => "the sizes of the parts have to add up to {total}"
+      :no_parts => "a split needs at least one part that can take units"
     }
   }
 }
@@ -118,6 +123,30 @@ pub fn Tally.ladder(self, sizes: [Int], edit rng: Rng) -> List<Tally<Category>> 
   rungs
 }
 
+// Deals every unit into parts of exactly these sizes, which have to add up to the total. Every such
+// deal is equally likely.
+pub fn Tally.split(self, sizes: [Int], edit rng: Rng) -> List<Tally<Category>> fails Refusal {
+  claim succeeds == (is_table(sizes) and sizes.sum() == @total)
+  claim if succeeds { @are_subsamples(result, sizes) and @is_sum_of(result) }
+
+  for size in sizes { @check_size(size) }
+  if sizes.sum(size => i128(size)) != @total { fail :wrong_sum_of_sizes(@total) }
+  @deal(sizes, edit rng)
+}
+
+// Deals every unit into this many parts of one size. If the total doesn't divide, the first parts
+// get one unit more.
+pub fn Tally.split_evenly(self, parts: Int, edit rng: Rng) -> List<Tally<Category>> fails Refusal {
+  claim succeeds == (parts >= 1)
+  claim if succeeds { result.size == parts and @is_sum_of(result) }
+  claim if succeeds {
+    every part in result { @total / parts <= part.total <= @total / parts + 1 }
+  }
+
+  if parts < 1 { fail :no_parts }
+  @deal(part_sizes.even(@total, parts), edit rng)
+}
+
 fn Tally.check_size(self, size: Int) fails Refusal {
   if size < 0 or size > @total { fail :size_out_of_range(size, @total) }
 }
@@ -129,6 +158,20 @@ fn Tally.pick(self, size: Int, edit rng: Rng) -> Tally<Category> {
   Tally { names: @names, counts: subtotals.pick(@counts, size, edit rng), total: size }
 }
 
+// Picks each part from the units that the earlier ones left.
+fn Tally.deal(self, sizes: [Int], edit rng: Rng) -> List<Tally<Category>> {
+  proved require is_table(sizes) and sizes.sum() == @total
+  claim @are_subsamples(result, sizes) and @is_sum_of(result)
+
+  var parts = List<Tally<Category>>(), rest = copy @counts
+  for size in sizes {
+    counts = subtotals.take_out(edit rest, size, edit rng)
+    parts.push(Tally { names: @names, counts, total: size })
+  }
+
+  parts
+}
+
 // Whether this table has the same categories as `whole`, in the same order, and no more of any.
 pub spec fn Tally.is_within(self, whole: Tally<Category>) -> Bool {
   identical(@names, whole.names) and subtotals.fits_in(@counts, whole.counts)
@@ -138,6 +181,12 @@ pub spec fn Tally.is_within(self, whole: Tally<Category>) -> Bool {
 pub spec fn Tally.are_subsamples(self, tables: [Tally<Category>], sizes: [Int]) -> Bool {
   tables.size == sizes.size
     and every at, drawn in tables { drawn.total == sizes[at] and drawn.is_within(self) }
+}
+
+// Whether the parts are within this table, and add back to it in every category.
+pub spec fn Tally.is_sum_of(self, parts: [Tally<Category>]) -> Bool {
+  (every part in parts { part.is_within(self) })
+    and every at, count in @counts { parts.sum(part => part.counts.get(at) else 0) == count }
 }
 
 // Whether these counts can make a table.

@@ -21,6 +21,19 @@ pub fn pick(counts: [Int], size: Int, edit rng: Rng) -> List<Int> {
   picked
 }
 
+// Picks units as `pick` does, and removes them from the counts.
+pub fn take_out(edit counts: List<Int>, size: Int, edit rng: Rng) -> List<Int> {
+  proved require every count in counts { count >= 0 }
+  proved require 0 <= size <= counts.sum() <= Int.max_value()
+  claim result.sum() == size and fits_in(result, old counts)
+  claim counts.size == old counts.size and counts.sum() == old counts.sum() - size
+  claim every at, count in counts { count == (old counts)[at] - result[at] }
+
+  picked = pick(counts, size, edit rng)
+  for at, count in picked { counts[at] -= count }
+  picked
+}
+
 // Returns the sum of the counts before each position, including the one past the end. This stands
 // for the whole tree, since any node's subtotal is the difference of two of these.
 fn running_totals(counts: [Int]) -> List<Int> {
