@@ -3,6 +3,7 @@
 pub module
 
 import random { Rng }
+import ./sampling/binomial
 import ./sampling/part_sizes
 import ./sampling/subtotals
 
@@ -28,6 +29,7 @@ pub type Refusal =
   | rung_too_large(position: Int)
   | wrong_sum_of_sizes(total: Int)
   | no_parts
+  | bad_probability
 
 pub Refusal is Shown {
   fn text(self) -> Text {
@@ -38,6 +40,7 @@ pub Refusal is Shown {
       :rung_too_large(position) => "the rung at position {position} is larger than the one above it"
       :wrong_sum_of_sizes(total) => "the sizes of the parts have to add up to {total}"
       :no_parts => "a split needs at least one part that can take units"
+      :bad_probability => "a probability has to be a number from 0 to 1"
     }
   }
 }
@@ -145,6 +148,18 @@ pub fn Tally.split_evenly(self, parts: Int, edit rng: Rng) -> List<Tally<Categor
 
   if parts < 1 { fail :no_parts }
   @deal(part_sizes.even(@total, parts), edit rng)
+}
+
+// Keeps each unit with this probability, whatever happens to the others, so the total varies.
+pub fn Tally.thin(self, probability: F64, edit rng: Rng) -> Tally<Category> fails Refusal {
+  claim succeeds == (0.0 <= probability <= 1.0)
+  claim if succeeds { result.is_within(self) }
+
+  if not (0.0 <= probability <= 1.0) { fail :bad_probability }
+
+  // Once it's known how many units are kept, every set of that many is equally likely.
+  size = binomial.draw(@total, probability, edit rng)
+  @pick(size, edit rng)
 }
 
 fn Tally.check_size(self, size: Int) fails Refusal {

@@ -1,0 +1,48 @@
+import ./fairness { follows, follows_bell, ln_choose, weights_from }
+
+const most = Int.max_value()
+
+// None of the cases below has any real chance of a count above 1,500.
+fn exact_weights(units: Int, probability: F64) -> Map<Int, F64> {
+  ln_odds = (probability / (1.0 - probability)).ln()
+  weights_from(0, min(units, 1500), count => ln_choose(units, count) + F64(count) * ln_odds)
+}
+
+test "a draw is fair" {
+  (units, probability) = each(
+    (0, 0.5),
+    (1, 0.5),
+    (1, 0.01),
+    (9, 0.3),
+    (40, 0.97),
+    (2048, 0.5),
+    (5_000_000_000, 1e-8),
+    (most, 1e-18),
+    (most, 1e-20),
+  )
+
+  expect follows(
+    exact_weights(units, probability),
+    (edit rng) => draw(units, probability, edit rng),
+  )
+}
+
+test "a draw of billions or more is fair" {
+  units = each(30_000_000_000, 3_000_000_000_000_000, most)
+  eighths = each(1, 4, 7)
+  probability = F64(eighths) / 8.0
+  variance = F64(units) * probability * (1.0 - probability)
+  expect follows_bell(
+    units / 8 * eighths,
+    variance,
+    (edit rng) => draw(units, probability, edit rng),
+  )
+}
+
+test "the probabilities that are next to 0 and 1 work" {
+  var rng = random.new(1)
+  expect draw(most, F64.from_bits(1), edit rng) == 0
+  expect 850 < most - draw(most, 1.0.nextafter(0.0), edit rng) < 1200  // The mean is 2^63 / 2^53.
+}
+
+expect Trials { units: most, chance: 0.375 }.mean() == (3 * (1 << 60) - 1, 0.625)
