@@ -30,6 +30,7 @@ pub type Refusal =
   | wrong_sum_of_sizes(total: Int)
   | no_parts
   | bad_probability
+  | bad_weight(position: Int)
 
 pub Refusal is Shown {
   fn text(self) -> Text {
@@ -41,6 +42,7 @@ pub Refusal is Shown {
       :wrong_sum_of_sizes(total) => "the sizes of the parts have to add up to {total}"
       :no_parts => "a split needs at least one part that can take units"
       :bad_probability => "a probability has to be a number from 0 to 1"
+      :bad_weight(position) => "the weight at position {position} is negative or isn't finite"
     }
   }
 }
@@ -160,6 +162,26 @@ pub fn Tally.thin(self, probability: F64, edit rng: Rng) -> Tally<Category> fail
   // Once it's known how many units are kept, every set of that many is equally likely.
   size = binomial.draw(@total, probability, edit rng)
   @pick(size, edit rng)
+}
+
+// Sends each unit to one part, with chances in proportion to the weights, whatever happens to the
+// others. So the sizes of the parts vary, and a weight of 0 gives an empty part.
+pub fn Tally.split_by_weights(self, weights: [F64], edit rng: Rng) -> List<Tally<Category>>
+    fails Refusal {
+  claim succeeds
+    == ((every weight in weights { weight.is_finite() and weight >= 0.0 })
+      and any weight in weights { weight > 0.0 })
+  claim if succeeds { result.size == weights.size and @is_sum_of(result) }
+
+  if weights.find_where(weight => not weight.is_finite() or weight < 0.0) is some(at) {
+    fail :bad_weight(at)
+  }
+
+  if not weights.any(weight => weight > 0.0) { fail :no_parts }
+
+  // Once the sizes are known, every deal into parts of those sizes is equally likely.
+  sizes = part_sizes.weighted(@total, weights, edit rng)
+  @deal(sizes, edit rng)
 }
 
 fn Tally.check_size(self, size: Int) fails Refusal {
