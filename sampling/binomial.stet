@@ -26,8 +26,7 @@ data Trials { units: Int, chance: F64 } where units >= 0, 0.0 < chance <= 0.5
 
 fn by_rejection(trials: Trials, edit rng: Rng) -> Int {
   peak = trials.peak()
-  slope = trials.slope(peak)
-  peak.draw(edit rng, count => ln_height(peak, count, slope))
+  peak.draw(edit rng, count => trials.ln_height(peak, count))
 }
 
 fn Trials.peak(self) -> Peak {
@@ -57,8 +56,8 @@ fn Trials.mean(self) -> (Int, F64) {
 }
 
 // Returns the logarithm of the chance of `count` divided by the mode's.
-fn ln_height(peak: Peak, count: Int, slope: F64) -> F64 {
-  F64(count - peak.mode) * slope
+fn Trials.ln_height(self, peak: Peak, count: Int) -> F64 {
+  F64(count - peak.mode) * @slope(peak)
     - factorial_bend(peak.mode, count)
     - factorial_bend(peak.highest - peak.mode, peak.highest - count)
 }

@@ -1,4 +1,6 @@
+import ../tests/inputs { Amount }
 import ./fairness { follows, follows_bell, ln_choose, weights_from }
+import ./outline { flaws }
 
 const most = Int.max_value()
 
@@ -46,3 +48,29 @@ test "the probabilities that are next to 0 and 1 work" {
 }
 
 expect Trials { units: most, chance: 0.375 }.mean() == (3 * (1 << 60) - 1, 0.625)
+
+test "the hat and the bounds hold" (a: Amount, b: Amount, c: Amount) {
+  (left, right) = (F64(b.up_to(most)) + 1.0, F64(c.up_to(most)) + 1.0)
+  trials = Trials { units: a.up_to(most), chance: min(left, right) / (left + right) }
+  peak = trials.peak()
+  expect flaws(peak, count => trials.ln_height(peak, count)) == []
+}
+
+// The hat is at its tightest when the mean is near 1.
+test "the hat and the bounds hold for small means" {
+  units = each(1, 2, 3, 5, 12, 100, 1_000_000, most)
+  for tenths in 1..=5 * min(units, 20) {
+    trials = Trials { units, chance: F64(tenths) / 10.0 / F64(units) }
+    peak = trials.peak()
+    expect flaws(peak, count => trials.ln_height(peak, count)) == []
+  }
+}
+
+test "a height is the ratio of two exact chances" {
+  (units, chance) = each((9, 0.35), (1400, 0.25), (5_000_000_000, 1.01e-8), (most, 1e-20))
+  trials = Trials { units, chance }
+  for count, weight in exact_weights(units, chance) {
+    height = trials.ln_height(trials.peak(), count).exp()
+    expect (height - weight).abs() <= 1e-10 * weight + F64.smallest_normal()
+  }
+}

@@ -65,8 +65,7 @@ fn likeliest(left: Int, right: Int, size: Int) -> Outcome {
 }
 
 fn by_rejection(mode: Outcome, edit rng: Rng) -> Int {
-  slope = mode.slope()
-  mode.peak().draw(edit rng, count => mode.ln_height(count, slope))
+  mode.peak().draw(edit rng, count => mode.ln_height(count))
 }
 
 // Returns the outline of the distribution in which this is the likeliest outcome.
@@ -89,9 +88,9 @@ fn Outcome.peak(self) -> Peak {
 
 // Returns the logarithm of how much likelier it is than this outcome that `count` units are picked
 // on the left. An outcome's chance is inversely proportional to the factorials of its four numbers.
-fn Outcome.ln_height(self, count: Int, slope: F64) -> F64 {
+fn Outcome.ln_height(self, count: Int) -> F64 {
   moved = count - @picked_left
-  F64(moved) * slope
+  F64(moved) * @slope()
     - factorial_bend(@picked_left, @picked_left + moved)
     - factorial_bend(@picked_right, @picked_right - moved)
     - factorial_bend(@unpicked_left, @unpicked_left - moved)

@@ -1,4 +1,6 @@
+import ../tests/inputs { Amount }
 import ./fairness { follows, follows_bell, ln_choose, weights_from }
+import ./outline { flaws }
 
 const most = Int.max_value()
 
@@ -42,4 +44,23 @@ test "a rare side gets its share of a huge sample" {
   left = each(3, 100)
   weights = weights_from(0, left, count => ln_choose(left, count) - F64(count) * 2.0.ln())
   expect follows(weights, (edit rng) => draw(left, most - left, most / 3, edit rng))
+}
+
+test "the hat and the bounds hold wherever rejection is used" (a: Amount, b: Amount, c: Amount) {
+  least = few_units + 1
+  left = least + a.up_to(most - 2 * least)
+  right = least + b.up_to(most - left - least)
+  size = least + c.up_to(left + right - 2 * least)
+  for picks in [size, left + right - size, (left + right) / 2] {
+    mode = likeliest(left, right, picks)
+    expect flaws(mode.peak(), count => mode.ln_height(count)) == []
+  }
+}
+
+test "a height is the ratio of two exact chances" {
+  (left, right, size) = each((25, 25, 25), (1100, 2000, 300), (most / 50, most - most / 50, 200))
+  mode = likeliest(left, right, size)
+  for count, weight in exact_weights(left, right, size) {
+    expect (mode.ln_height(count).exp() - weight).abs() <= 1e-10 * weight + F64.smallest_normal()
+  }
 }

@@ -29,16 +29,34 @@ pub fn Peak.draw(self, edit rng: Rng, ln_height: fn(Int) -> F64) -> Int {
     level = 1.0 - rng.float()
     proposal = (@hat_center() + width * (rng.float() - 0.5) / level).floor()
     offset = proposal.to_int(@lowest - @mode, @highest - @mode) else continue
-    if is_under(level, ln_height(@mode + offset)) { return @mode + offset }
+
+    // The count is kept if its height is at least level^2. The bounds nearly always settle that in
+    // a wide peak, and cost far less than the height does.
+    needed = 2.0 * level.ln()
+    (low, high) = @ln_height_bounds(offset)
+    if needed <= low or (needed <= high and needed <= ln_height(@mode + offset)) {
+      return @mode + offset
+    }
   }
 }
 
-fn Peak.hat_center(self) -> F64 { @mean_past_mode + 0.5 }
-fn Peak.hat_width(self) -> F64 { width_per_deviation * (@variance + 0.5).sqrt() + extra_width }
+// At a distance x from its center, the hat's height is min(1, (width / 2x)^2).
+pub fn Peak.hat_center(self) -> F64 { @mean_past_mode + 0.5 }
+pub fn Peak.hat_width(self) -> F64 { width_per_deviation * (@variance + 0.5).sqrt() + extra_width }
 
-// Whether 2 * ln(level) <= ln_height. A bound on each side of the logarithm settles most cases.
-fn is_under(level: F64, ln_height: F64) -> Bool {
-  if level * (4.0 - level) - 3.0 <= ln_height { return true }
-  if level * (level - ln_height) >= 1.0 { return false }
-  2.0 * level.ln() <= ln_height
+// Returns a lower and an upper bound on the ln_height of the count that's `offset` from the mode.
+//
+// Each step from the mode multiplies the chance by factors of the form 1 + u, whose |u| add up to
+// at most about `strain`. Taking u for ln(1 + u) gives a bell curve, and is off by less than u^2
+// while
+// |u| <= 1/2. The rest of the error is from centering that curve on the mode.
+pub fn Peak.ln_height_bounds(self, offset: Int) -> (F64, F64) {
+  steps = F64(offset).abs()
+  curvature = 1.0 / @variance
+  strain = (steps + 1.0) * curvature
+  if strain > 0.5 { return (-F64.infinity(), F64.infinity()) }
+
+  bell = -0.5 * steps * steps * curvature
+  error = strain * (2.0 + steps * strain)
+  (bell - error, bell + error)
 }
