@@ -156,6 +156,8 @@ pub fn Tally.split_evenly(self, parts: Int, edit rng: Rng) -> List<Tally<Categor
 pub fn Tally.thin(self, probability: F64, edit rng: Rng) -> Tally<Category> fails Refusal {
   claim succeeds == (0.0 <= probability <= 1.0)
   claim if succeeds { result.is_within(self) }
+  claim if succeeds and probability == 0.0 { result.total == 0 }
+  claim if succeeds and probability == 1.0 { result.total == @total }
 
   if not (0.0 <= probability <= 1.0) { fail :bad_probability }
 
@@ -201,7 +203,11 @@ fn Tally.deal(self, sizes: [Int], edit rng: Rng) -> List<Tally<Category>> {
   claim @are_subsamples(result, sizes) and @is_sum_of(result)
 
   var parts = List<Tally<Category>>(), rest = copy @counts
-  for size in sizes {
+  for done, size in sizes {
+    invariant @are_subsamples(parts, sizes[..done])
+    invariant subtotals.fits_in(rest, @counts) and rest.sum() == sizes[done..].sum()
+    invariant every at, count in @counts { units_at(parts, at) + rest[at] == count }
+
     counts = subtotals.take_out(edit rest, size, edit rng)
     parts.push(Tally { names: @names, counts, total: size })
   }
@@ -223,7 +229,12 @@ pub spec fn Tally.are_subsamples(self, tables: [Tally<Category>], sizes: [Int]) 
 // Whether the parts are within this table, and add back to it in every category.
 pub spec fn Tally.is_sum_of(self, parts: [Tally<Category>]) -> Bool {
   (every part in parts { part.is_within(self) })
-    and every at, count in @counts { parts.sum(part => part.counts.get(at) else 0) == count }
+    and every at, count in @counts { units_at(parts, at) == count }
+}
+
+// How many units the parts hold between them, in the category at this position.
+spec fn units_at<Category: Key + Copy + Owned>(parts: [Tally<Category>], at: Int) -> Int {
+  parts.sum(part => part.counts.get(at) else 0)
 }
 
 // Whether these counts can make a table.

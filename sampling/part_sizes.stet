@@ -29,6 +29,7 @@ fn descend(units: Int, weights: [F64], edit rng: Rng) -> List<Int> {
   require units >= 0, weights.size >= 1
   claim result.size == weights.size and result.sum() == units
   claim every size in result { size >= 0 }
+  decreases weights.size
 
   // A half that weighs nothing gets no units, so it stops here, before its shares would be 0 / 0.
   if units == 0 { return List.filled(weights.size, 0) }

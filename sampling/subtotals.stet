@@ -17,7 +17,7 @@ pub fn pick(counts: [Int], size: Int, edit rng: Rng) -> List<Int> {
 
   var picked = List<Int>()
   picked.reserve(counts.size)
-  descend(running_totals(counts), counts.size, size, edit picked, edit rng)
+  descend(running_totals(counts), 0, counts.size, size, edit picked, edit rng)
   picked
 }
 
@@ -37,9 +37,19 @@ pub fn take_out(edit counts: List<Int>, size: Int, edit rng: Rng) -> List<Int> {
 // Returns the sum of the counts before each position, including the one past the end. This stands
 // for the whole tree, since any node's subtotal is the difference of two of these.
 fn running_totals(counts: [Int]) -> List<Int> {
+  proved require every count in counts { count >= 0 }
+  proved require counts.sum() <= Int.max_value()
+  claim result.size == counts.size + 1 and rises_from_zero(result)
+  claim result[counts.size] == counts.sum()
+  claim every at, count in counts { result[at + 1] - result[at] == count }
+
   var totals: List<Int> = [0], total = 0
   totals.reserve(counts.size)
-  for count in counts {
+  for at, count in counts {
+    invariant totals.size == at + 1 and rises_from_zero(totals)
+    invariant totals[at] == total and total == counts[..at].sum()
+    invariant every done in 0..at { totals[done + 1] - totals[done] == counts[done] }
+
     total += count
     totals.push(total)
   }
@@ -47,22 +57,39 @@ fn running_totals(counts: [Int]) -> List<Int> {
   totals
 }
 
-// Shares `size` picks among the categories from `picked.size` up to `end`, and appends their
-// shares.
-fn descend(totals: [Int], end: Int, size: Int, edit picked: List<Int>, edit rng: Rng) {
-  start = picked.size
+// Shares `size` picks among the categories from `start` up to `end`, and appends their shares.
+fn descend(totals: [Int], start: Int, end: Int, size: Int, edit picked: List<Int>, edit rng: Rng) {
+  proved require picked.size == start <= end < totals.size and rises_from_zero(totals)
+  proved require 0 <= size <= totals[end] - totals[start]
+  proved require fits_between(picked, totals)
+  claim picked.size == end and fits_between(picked, totals)
+  claim picked.sum() == old picked.sum() + size
+  decreases end - start
+
   if size == 0 {
     picked.grow_to(end, 0)
-  } else if end - start == 1 {
+  } else if end - start <= 1 {
     picked.push(size)
   } else {
     middle = (start + end) / 2
     left = totals[middle] - totals[start]
     right = totals[end] - totals[middle]
     on_left = hypergeometric.draw(left, right, size, edit rng)
-    descend(totals, middle, on_left, edit picked, edit rng)
-    descend(totals, end, size - on_left, edit picked, edit rng)
+    descend(totals, start, middle, on_left, edit picked, edit rng)
+    descend(totals, middle, end, size - on_left, edit picked, edit rng)
   }
+}
+
+spec fn rises_from_zero(totals: [Int]) -> Bool {
+  totals.first() == 0 and every later in 0..totals.size {
+    every earlier in 0..later { totals[earlier] <= totals[later] }
+  }
+}
+
+// Whether each share so far fits in its category, as the running totals give it.
+spec fn fits_between(picked: [Int], totals: [Int]) -> Bool {
+  picked.size < totals.size
+    and every at in 0..picked.size { 0 <= picked[at] <= totals[at + 1] - totals[at] }
 }
 
 // Whether `part` has a count for each of `whole`'s, from 0 up to that one.
