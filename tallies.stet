@@ -2,6 +2,8 @@
 
 pub module
 
+must only panic explicitly
+
 import random { Rng }
 import ./sampling/binomial
 import ./sampling/part_sizes

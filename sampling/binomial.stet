@@ -32,9 +32,12 @@ fn by_rejection(trials: Trials, edit rng: Rng) -> Int {
 fn Trials.peak(self) -> Peak {
   (whole, fraction) = @mean()
   carry = Int(fraction + @chance >= 1.0)
+  mode = whole + carry
+  if mode < 0 or mode > @units { panic("the likeliest count is a possible one") }
+
   Peak {
     lowest: 0,
-    mode: whole + carry,
+    mode: Int(mode),
     highest: @units,
     mean_past_mode: fraction - F64(carry),
     variance: F64(@units) * @chance * (1.0 - @chance),
@@ -43,20 +46,24 @@ fn Trials.peak(self) -> Peak {
 
 // Returns the whole part of the mean, and its fraction. A product of floats could be off by
 // hundreds of units, so the chance is taken as what it exactly is, an integer over a power of two.
-fn Trials.mean(self) -> (Int, F64) {
+fn Trials.mean(self) -> (i128, F64) {
   rough = F64(@units) * @chance
   if rough < 0.5 { return (0, rough) }  // Here the power of two might not fit in an i128.
 
   (mantissa, exponent) = @chance.frexp()
   numerator = mantissa.ldexp(53).to_int() else panic("a mantissa has 53 bits")
   shift = 53 - exponent
+  if shift < 53 or shift > 117 { panic("the chance is between 2^-65 and 1/2") }
+
+  denominator = i128(1) << shift
   product = i128(@units) * numerator
-  whole = product >> shift
-  (Int(whole), F64(product - (whole << shift)).ldexp(-shift))
+  (product / denominator, F64(product % denominator) / F64(denominator))
 }
 
 // Returns the logarithm of the chance of `count` divided by the mode's.
 fn Trials.ln_height(self, peak: Peak, count: Int) -> F64 {
+  require peak.lowest <= count <= peak.highest
+
   F64(count - peak.mode) * @slope(peak)
     - factorial_bend(peak.mode, count)
     - factorial_bend(peak.highest - peak.mode, peak.highest - count)

@@ -89,6 +89,9 @@ fn Outcome.peak(self) -> Peak {
 // Returns the logarithm of how much likelier it is than this outcome that `count` units are picked
 // on the left. An outcome's chance is inversely proportional to the factorials of its four numbers.
 fn Outcome.ln_height(self, count: Int) -> F64 {
+  require count >= @picked_left - min(@picked_left, @unpicked_right)
+  require count <= @picked_left + min(@unpicked_left, @picked_right)
+
   moved = count - @picked_left
   F64(moved) * @slope()
     - factorial_bend(@picked_left, @picked_left + moved)

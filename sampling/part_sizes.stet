@@ -46,6 +46,9 @@ fn left_share(units: Int, left: F64, right: F64, edit rng: Rng) -> Int {
   require units >= 0
   claim 0 <= result <= units
 
-  lighter = binomial.draw(units, min(left, right) / (left + right), edit rng)
+  chance = min(left, right) / (left + right)
+  if not (0.0 <= chance <= 1.0) { panic("units only reach parts that have some weight") }
+
+  lighter = binomial.draw(units, chance, edit rng)
   if left <= right { lighter } else { units - lighter }
 }
