@@ -1,0 +1,40 @@
+// Runs every draw on a million categories that hold the largest total that's allowed.
+
+import random
+import tallies { Tally }
+
+const categories = 1_000_000
+
+data BrokenRule { rule: Text }
+
+fn insist(rule: Str, holds: Bool) {
+  if not holds { fail BrokenRule { rule } }
+}
+
+fn is_contained(part: Tally<Int>, whole: Tally<Int>) -> Bool {
+  categories.all_below(at => 0 <= part.counts[at] <= whole.counts[at])
+}
+
+fn adds_back(parts: [Tally<Int>], whole: Tally<Int>) -> Bool {
+  categories.all_below(at => parts.sum(part => part.counts[at]) == whole.counts[at])
+}
+
+fn main() {
+  var rng = random.new(1)
+  var counts = List.filled_by(categories, rank => 600_000_000_000_000_000 / (rank + 1))
+  counts[0] += Int.max_value() - counts.sum()
+  whole = tallies.from_counts(counts)
+  half = whole.total / 2
+
+  sample = whole.subsample(half, edit rng)
+  insist("a subsample has its size", sample.counts.sum() == half)
+  insist("a subsample fits", is_contained(sample, whole))
+  insist("a thinning fits", is_contained(whole.thin(0.999, edit rng), whole))
+
+  rungs = whole.ladder([half, 5_000_000_000, 1000], edit rng)
+  insist("rungs are nested", is_contained(rungs[1], rungs[0]) and is_contained(rungs[2], rungs[1]))
+
+  insist("exact parts add back", adds_back(whole.split([half, 1, half], edit rng), whole))
+  insist("even parts add back", adds_back(whole.split_evenly(3, edit rng), whole))
+  insist("weighted parts add back", adds_back(whole.split_by_weights([8.0, 2.0], edit rng), whole))
+}
