@@ -10,6 +10,9 @@ import ./sampling/part_sizes
 import ./sampling/subtotals
 
 // A table of counts. It never changes once it's made.
+//
+// Compare two by `to_map()`. It isn't `Equal`, because `==` would ignore the order of the names but
+// not of the counts, and so take a: 1, b: 2 for b: 1, a: 2.
 pub type Tally<Category: Key + Copy + Owned> {
   // Every table that's drawn from this one shares these, so a draw copies and hashes no names.
   names: Frozen<Set<Category>>,
@@ -20,8 +23,6 @@ pub type Tally<Category: Key + Copy + Owned> {
   claim @counts.size == @names.size
   claim every count in @counts { count >= 0 }
   claim @total == @counts.sum()
-
-pub Tally is Equal
 
 // Why a table or a request was refused. A position counts from 0.
 pub type Refusal =
@@ -83,7 +84,7 @@ fn checked_total(counts: [Int]) -> Int fails Refusal {
 pub fn Tally.categories(self) -> List<Category> { @names.keys() }
 
 // Returns how many units a category holds, or none if the table has no such category.
-pub fn Tally.get(self, category: Category) -> Int? { @counts[try @names.position(category)] }
+pub fn Tally.get(self, category: read Category) -> Int? { @counts[try @names.position(category)] }
 
 // Returns every category with its count, in their order.
 pub fn Tally.to_map(self) -> Map<Category, Int> {

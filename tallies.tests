@@ -16,6 +16,12 @@ test "a map comes back as it went in" (entries: List<(Text, u32)>) {
   expect counts.all((word, count) => tally.get(word) == count)
 }
 
+test "tables are compared by name, and not by position" {
+  tally = from_map(Map.of_pairs([(true, 1), (false, 2)]))
+  expect from_map(Map.of_pairs([(false, 2), (true, 1)])).to_map() == tally.to_map()
+  expect from_map(Map.of_pairs([(false, 1), (true, 2)])).to_map() != tally.to_map()
+}
+
 expect from_counts([4, 0, 9]).categories() == [0, 1, 2]
 expect from_counts([]).total == 0
 expect from_counts([Int.max_value() - 1, 1]).total == Int.max_value()

@@ -36,7 +36,8 @@ test "a rung may be the whole table, the same as the one above, or empty" {
   var rng = random.new(1)
   whole = tallies.from_counts([600, 400])
   rungs = whole.ladder([1000, 500, 500, 0], edit rng)
-  expect rungs[0] == whole and rungs[1] == rungs[2] and rungs[3].counts == [0, 0]
+  expect rungs[0].counts == [600, 400] and rungs[1].counts == rungs[2].counts
+  expect rungs[3].counts == [0, 0]
   expect whole.ladder([], edit rng).is_empty()
 }
 

@@ -38,7 +38,7 @@ test "the first of the even parts get the units that are left over" {
   whole = tallies.from_counts([2, 3])
   expect whole.split_evenly(3, edit rng).map(part => part.total) == [2, 2, 1]
   expect whole.split_evenly(7, edit rng).map(part => part.total) == [1, 1, 1, 1, 1, 0, 0]
-  expect whole.split_evenly(1, edit rng) == [whole]
+  expect whole.split_evenly(1, edit rng).map(part => part.to_map()) == [whole.to_map()]
 }
 
 test "a split that would lose or invent units is refused" {

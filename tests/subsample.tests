@@ -49,8 +49,8 @@ test "a subsample keeps the names, and its seed repeats it" {
   var rng = random.new(7), again = random.new(7)
   poll = votes.subsample(100_000, edit rng)
   expect poll.categories() == ["yes", "blank", "no"] and poll.get("blank") == 0
-  expect votes.subsample(100_000, edit again) == poll
-  expect votes.subsample(100_000, edit again) != poll
+  expect votes.subsample(100_000, edit again).to_map() == poll.to_map()
+  expect votes.subsample(100_000, edit again).to_map() != poll.to_map()
 }
 
 test "a size that the table can't give is refused" {

@@ -19,7 +19,7 @@ test "0 keeps nothing, and 1 keeps everything" (amounts: List<Amount>, seed: u64
   var rng = random.new(seed)
   whole = table_of(amounts)
   expect whole.thin(0.0, edit rng).total == 0
-  expect whole.thin(1.0, edit rng) == whole
+  expect whole.thin(1.0, edit rng).to_map() == whole.to_map()
 }
 
 test "a thinning is as likely as one that tosses a coin for each unit" {
