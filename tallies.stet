@@ -84,14 +84,18 @@ fn checked_total(counts: [Int]) -> Int fails Refusal {
 pub fn Tally.categories(self) -> List<Category> { @names.keys() }
 
 // Returns how many units a category holds, or none if the table has no such category.
-pub fn Tally.get(self, category: read Category) -> Int? { @counts[try @names.position(category)] }
+pub fn Tally.get(self, category: read Category) -> Int? { @count_at(try @names.position(category)) }
 
 // Returns every category with its count, in their order.
 pub fn Tally.to_map(self) -> Map<Category, Int> {
   var counts = Map<Category, Int>()
-  for at, category in @categories() { counts[category] = @counts[at] }
+  for at, category in @categories() { counts[category] = @count_at(at) }
   counts
 }
+
+// Tally's claims rule this panic out. A plain index would be rejected in a user's release, where
+// the guards of generic code have to be proved without those claims.
+fn Tally.count_at(self, at: Int) -> Int { @counts.get(at) else panic("every name has a count") }
 
 // Picks exactly `size` units without putting any back. Every set of that many is equally likely.
 pub fn Tally.subsample(self, size: Int, edit rng: Rng) -> Tally<Category> fails Refusal {
@@ -194,7 +198,7 @@ fn Tally.check_size(self, size: Int) fails Refusal {
 }
 
 fn Tally.pick(self, size: Int, edit rng: Rng) -> Tally<Category> {
-  require 0 <= size <= @total
+  proved require 0 <= size <= @total
   claim result.total == size and result.is_within(self)
 
   Tally { names: @names, counts: subtotals.pick(@counts, size, edit rng), total: size }

@@ -6,7 +6,7 @@ import ./rejection { Peak }
 
 // Keeps each unit with this probability, and returns how many were kept.
 pub fn draw(units: Int, probability: F64, edit rng: Rng) -> Int {
-  require units >= 0, 0.0 <= probability <= 1.0
+  proved require units >= 0, 0.0 <= probability <= 1.0
   claim 0 <= result <= units
   claim if probability == 0.0 { result == 0 }
   claim if probability == 1.0 { result == units }
@@ -62,7 +62,7 @@ fn Trials.mean(self) -> (i128, F64) {
 
 // Returns the logarithm of the chance of `count` divided by the mode's.
 fn Trials.ln_height(self, peak: Peak, count: Int) -> F64 {
-  require peak.lowest <= count <= peak.highest
+  if count < peak.lowest or count > peak.highest { return -F64.infinity() }  // It has no chance.
 
   F64(count - peak.mode) * @slope(peak)
     - factorial_bend(peak.mode, count)

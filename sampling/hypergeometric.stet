@@ -68,6 +68,10 @@ fn by_rejection(mode: Outcome, edit rng: Rng) -> Int {
   mode.peak().draw(edit rng, count => mode.ln_height(count))
 }
 
+// The fewest and the most units that any sample of this size can have on the left.
+fn Outcome.lowest(self) -> Int { @picked_left - min(@picked_left, @unpicked_right) }
+fn Outcome.highest(self) -> Int { @picked_left + min(@unpicked_left, @picked_right) }
+
 // Returns the outline of the distribution in which this is the likeliest outcome.
 fn Outcome.peak(self) -> Peak {
   left = F64(@picked_left + @unpicked_left)
@@ -78,9 +82,9 @@ fn Outcome.peak(self) -> Peak {
   imbalance = i128(@unpicked_left) * @picked_right - i128(@picked_left) * @unpicked_right
 
   Peak {
-    lowest: @picked_left - min(@picked_left, @unpicked_right),
+    lowest: @lowest(),
     mode: @picked_left,
-    highest: @picked_left + min(@unpicked_left, @picked_right),
+    highest: @highest(),
     mean_past_mode: F64(imbalance) / total,
     variance: left * right * picked * unpicked / (total * total * (total - 1.0)),
   }
@@ -89,8 +93,7 @@ fn Outcome.peak(self) -> Peak {
 // Returns the logarithm of how much likelier it is than this outcome that `count` units are picked
 // on the left. An outcome's chance is inversely proportional to the factorials of its four numbers.
 fn Outcome.ln_height(self, count: Int) -> F64 {
-  require count >= @picked_left - min(@picked_left, @unpicked_right)
-  require count <= @picked_left + min(@unpicked_left, @picked_right)
+  if count < @lowest() or count > @highest() { return -F64.infinity() }  // It has no chance.
 
   moved = count - @picked_left
   F64(moved) * @slope()

@@ -5,7 +5,7 @@ import ./binomial
 
 // Returns sizes that differ by at most one, with the larger ones first.
 pub fn even(units: Int, parts: Int) -> List<Int> {
-  require units >= 0, parts >= 1
+  proved require units >= 0, parts >= 1
   claim result.size == parts and result.sum() == units
   claim every size in result { units / parts <= size <= units / parts + 1 }
 
@@ -15,7 +15,7 @@ pub fn even(units: Int, parts: Int) -> List<Int> {
 // Sends each unit to a part in proportion to the weights, and returns how many each part got. The
 // weights have to be finite, with none negative and at least one positive.
 pub fn weighted(units: Int, weights: [F64], edit rng: Rng) -> List<Int> {
-  require units >= 0, weights.size >= 1
+  proved require units >= 0, weights.size >= 1
   claim result.size == weights.size and result.sum() == units
   claim every size in result { size >= 0 }
 
