@@ -11,3 +11,11 @@
 4. Each rung of a ladder is contained in the one above it.
 5. Draws are fair: a result is as likely as it would be if every unit were listed and drawn by hand, however large the counts are.
 6. The time that a draw takes depends on the number of categories, even when they hold billions of units.
+
+## Other rules
+- A ladder's sizes may repeat, and may be 0 or the whole total. Sizes that rise are refused and not sorted, so that rung i always has size i.
+- When `split_evenly` can't divide the total, the first parts get the extra units. With more parts than units, the last ones are empty.
+- Weights needn't add up to 1. They have to be finite and not negative, and at least one has to be positive.
+- A table may have no categories or no units. `split([])` of a table with no units gives no parts.
+- `get` returns 0 for a category that holds nothing, and none for one that the table doesn't have.
+- A refused request uses no random numbers.
