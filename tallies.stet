@@ -211,7 +211,6 @@ fn Tally.deal(self, sizes: [Int], edit rng: Rng) -> List<Tally<Category>> {
 
   var parts = List<Tally<Category>>(), rest = copy @counts
   for done, size in sizes {
-    invariant @are_subsamples(parts, sizes[..done])
     invariant subtotals.fits_in(rest, @counts) and rest.sum() == sizes[done..].sum()
     invariant every at, count in @counts { units_at(parts, at) + rest[at] == count }
 

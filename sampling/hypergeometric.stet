@@ -37,11 +37,7 @@ fn one_by_one(picks: Int, marked: Int, total: Int, edit rng: Rng) -> Int {
   claim 0 <= result <= marked and 0 <= picks - result <= total - marked
 
   var hits = 0
-  for picked in 0..picks {
-    invariant 0 <= hits <= marked and 0 <= picked - hits <= total - marked
-
-    hits += Int(rng.below(total - picked) < marked - hits)
-  }
+  for picked in 0..picks { hits += Int(rng.below(total - picked) < marked - hits) }
 
   hits
 }

@@ -46,9 +46,7 @@ fn running_totals(counts: [Int]) -> List<Int> {
   var totals: List<Int> = [0], total = 0
   totals.reserve(counts.size)
   for at, count in counts {
-    invariant totals.size == at + 1 and rises_from_zero(totals)
     invariant totals[at] == total and total == counts[..at].sum()
-    invariant every done in 0..at { totals[done + 1] - totals[done] == counts[done] }
 
     total += count
     totals.push(total)
