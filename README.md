@@ -52,14 +52,14 @@ bench/main.stet gave these times on one core, for a million categories. Each par
 
 ## What's proved
 
-These hold for every table and every seed. The proofs are checked for categories of Text and of Int.
+These hold for every table and every seed, whenever a call returns. The proofs are checked for categories of Text, and other types run the same code.
 
 - The parts of a split add back to the original in every category. `split` gives the sizes that were asked for, and those of `split_evenly` differ by at most one.
 - A subsample, and each rung of a ladder, has exactly its size.
 - No draw takes more than a category holds, or gives a negative count.
 - Each rung of a ladder is contained in the one above it.
 - A table or a request is refused exactly when it's invalid.
-- No index is out of range, and no sum overflows.
+- No index is out of range, and no sum of counts overflows.
 
 ## What's only tested
 
@@ -67,4 +67,4 @@ These hold for every table and every seed. The proofs are checked for categories
 - **Time.** A draw tries until it succeeds, so it isn't proved to end. Tests limit the random numbers that a call uses for each category.
 - That `to_map()` and `categories()` copy a table faithfully, and that a weight of 0 gives an empty part.
 
-Four assumptions about floats, in sampling/binomial.stet and sampling/part_sizes.stet, are checked at run time, and would panic if they were wrong.
+Four assumptions about floats, in sampling/binomial.stet and sampling/part_sizes.stet, are checked at run time, and would panic if they were wrong. Nothing limits the number of parts or rungs, so too many can use up the memory.
