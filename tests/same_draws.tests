@@ -1,0 +1,76 @@
+import random { Rng }
+import tallies { Tally }
+import ./inputs { Amount, Shift, table_of }
+import ./plain
+
+// Whether a subsample, a ladder and a split all come out as they do the plain way. The last draws
+// are from a part and a rung, since a drawn table has to be as good as one that a user made.
+fn draws_plainly(whole: Tally<Int>, size: Int, seed: u64) -> Bool {
+  var rng = random.new(seed), again = random.new(seed)
+  rung_sizes = [size, size / 2, size / 50]
+  part_sizes = [size / 3, whole.total - size, size - size / 3]
+
+  sample = whole.subsample(size, edit rng)
+  rungs = whole.ladder(rung_sizes, edit rng)
+  parts = whole.split(part_sizes, edit rng)
+  sample.counts == plain.subsample(whole.counts, size, edit again)
+    and rungs.map(rung => rung.counts) == plain.ladder(whole.counts, rung_sizes, edit again)
+    and parts.map(part => part.counts) == plain.split(whole.counts, part_sizes, edit again)
+    and [parts[0], parts[2], rungs[1]].all(drawn => {
+      drawn.subsample(drawn.total / 2, edit rng).counts
+        == plain.subsample(drawn.counts, drawn.total / 2, edit again)
+    })
+    and rng.next() == again.next()
+}
+
+test "a generated table draws plainly" (amounts: List<Amount>, amount: Amount, seed: u64) {
+  whole = table_of(amounts)
+  size = amount.up_to(whole.total)
+  expect draws_plainly(whole, size, seed) and draws_plainly(whole, whole.total - size, seed)
+  expect draws_plainly(whole, whole.total / 2, seed)
+}
+
+test "a table whose counts are of one magnitude draws plainly" (
+  categories: u8,
+  shift: Shift,
+  amount: Amount,
+  seed: u64,
+) {
+  var rng = random.new(seed)
+  whole = tallies.from_counts(List.filled_by(categories, _ => Int(rng.next() >> shift) / 256))
+  expect draws_plainly(whole, amount.up_to(whole.total), seed)
+  expect draws_plainly(whole, whole.total / 3, seed)
+}
+
+test "a table of any length draws plainly" {
+  var rng = random.new(1)
+  for categories in 0..300 {
+    whole = tallies.from_counts(List.filled_by(categories, _ => rng.below(3) * rng.below(200)))
+    expect draws_plainly(whole, whole.total / 3, rng.next())
+  }
+}
+
+test "words draw plainly" {
+  var rng = random.new(1), counts = List.filled_by(3000, rank => 1_500_000 / (rank + 1))
+  rng.shuffle(edit counts)
+  whole = tallies.from_counts(counts)
+  expect draws_plainly(whole, whole.total / each(1, 2, 10, 100, 3000, 1_000_000), 2)
+}
+
+test "genes draw plainly" {
+  var rng = random.new(1)
+  whole = tallies.from_counts(List.filled_by(5000, _ => {
+    if rng.chance(0.4) { 0 } else { (3.5 + 2.8 * rng.normal()).exp().ceil().to_int_clamped() }
+  }))
+
+  expect draws_plainly(whole, whole.total / 30 * each(1, 10, 29), 2)
+}
+
+test "votes draw plainly" {
+  var rng = random.new(1)
+  var counts = [81_000_000, 74_000_000, 3_500_000, 1_100_000, 350_000, 60_000, 5000, 300]
+  for _ in 0..2000 {
+    expect draws_plainly(tallies.from_counts(counts), 1000, rng.next())
+    rng.shuffle(edit counts)
+  }
+}
