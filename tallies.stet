@@ -15,7 +15,8 @@ import ./sampling/subtotals
 // not of the counts, and so take a: 1, b: 2 for b: 1, a: 2.
 pub type Tally<Category: Key + Copy + Owned> {
   // Every table that's drawn from this one shares these, so a draw copies and hashes no names.
-  names: Frozen<Set<Category>>,
+  // Only the keys matter. They're kept in a Map so that one can come in or go out without hashing.
+  names: Frozen<Map<Category, Int>>,
   // How many units each category holds, in the order of `categories()`.
   pub readonly counts: List<Int>,
   pub readonly total: Int,
@@ -51,13 +52,14 @@ pub Refusal is Shown {
 }
 
 // Makes a table whose categories are the map's keys, in the map's order.
-pub fn from_map<Category: Key + Copy + Owned>(counts: Map<Category, Int>) -> Tally<Category>
+pub fn from_map<Category: Key + Copy + Owned>(take counts: Map<Category, Int>) -> Tally<Category>
     fails Refusal {
   claim succeeds == is_table(counts.values())
   claim if succeeds { result.counts == counts.values() }
 
-  total = checked_total(counts.values())
-  Tally { names: Frozen.of(Set.of(counts.keys())), counts: counts.values(), total }
+  values = counts.values()
+  total = checked_total(values)
+  Tally { names: Frozen.of(counts), counts: values, total }
 }
 
 // Makes a table whose categories are the list's positions: 0, 1, 2 and so on.
@@ -66,7 +68,10 @@ pub fn from_counts(counts: [Int]) -> Tally<Int> fails Refusal {
   claim if succeeds { result.counts == counts }
 
   total = checked_total(counts)
-  Tally { names: Frozen.of(Set.of(List.filled_by(counts.size, at => at))), counts, total }
+  var names = Map<Int, Int>()
+  names.reserve(counts.size)
+  for at in 0..counts.size { names[at] = 0 }
+  Tally { names: Frozen.of(names), counts, total }
 }
 
 fn checked_total(counts: [Int]) -> Int fails Refusal {
@@ -88,8 +93,8 @@ pub fn Tally.get(self, category: read Category) -> Int? { @count_at(try @names.p
 
 // Returns every category with its count, in their order.
 pub fn Tally.to_map(self) -> Map<Category, Int> {
-  var counts = Map<Category, Int>()
-  for at, category in @categories() { counts[category] = @count_at(at) }
+  var counts = copy @names.value
+  for at in 0..counts.size { counts.value_at(at) = @count_at(at) }
   counts
 }
 
