@@ -20,6 +20,8 @@ pub type Tally<Category: Key + Copy + Owned> {
   // How many units each category holds, in the order of `categories()`.
   pub readonly counts: List<Int>,
   pub readonly total: Int,
+  // The upper levels of the tree, as sampling/subtotals.stet lays them out.
+  tree: List<Int>,
 }
   claim @counts.size == @names.size
   claim every count in @counts { count >= 0 }
@@ -59,7 +61,8 @@ pub fn from_map<Category: Key + Copy + Owned>(take counts: Map<Category, Int>) -
 
   values = counts.values()
   total = checked_total(values)
-  Tally { names: Frozen.of(counts), counts: values, total }
+  tree = subtotals.of(values)
+  Tally { names: Frozen.of(counts), counts: values, total, tree }
 }
 
 // Makes a table whose categories are the list's positions: 0, 1, 2 and so on.
@@ -71,7 +74,7 @@ pub fn from_counts(counts: [Int]) -> Tally<Int> fails Refusal {
   var names = Map<Int, Int>()
   names.reserve(counts.size)
   for at in 0..counts.size { names[at] = 0 }
-  Tally { names: Frozen.of(names), counts, total }
+  Tally { names: Frozen.of(names), counts, total, tree: subtotals.of(counts) }
 }
 
 fn checked_total(counts: [Int]) -> Int fails Refusal {
@@ -104,8 +107,8 @@ fn Tally.count_at(self, at: Int) -> Int { @counts.get(at) else panic("every name
 
 // Picks exactly `size` units without putting any back. Every set of that many is equally likely.
 pub fn Tally.subsample(self, size: Int, edit rng: Rng) -> Tally<Category> fails Refusal {
-  claim succeeds == (0 <= size <= @total)
-  claim if succeeds { result.total == size and result.is_within(self) }
+  tested claim succeeds == (0 <= size <= @total)
+  tested claim if succeeds { result.total == size and result.is_within(self) }
 
   @check_size(size)
   @pick(size, edit rng)
@@ -114,10 +117,10 @@ pub fn Tally.subsample(self, size: Int, edit rng: Rng) -> Tally<Category> fails 
 // Returns a subsample of each size, each drawn from the one before it, so the largest size has to
 // come first. Taken by itself, every rung is a fair subsample of this table.
 pub fn Tally.ladder(self, sizes: [Int], edit rng: Rng) -> List<Tally<Category>> fails Refusal {
-  claim succeeds
+  tested claim succeeds
     == every at, size in sizes { 0 <= size <= @total and (at == 0 or size <= sizes[at - 1]) }
-  claim if succeeds { @are_subsamples(result, sizes) }
-  claim if succeeds {
+  tested claim if succeeds { @are_subsamples(result, sizes) }
+  tested claim if succeeds {
     every at in 1..result.size { result[at].is_within(result[at - 1]) }
   }
 
@@ -143,8 +146,8 @@ pub fn Tally.ladder(self, sizes: [Int], edit rng: Rng) -> List<Tally<Category>> 
 // Deals every unit into parts of exactly these sizes, which have to add up to the total. Every such
 // deal is equally likely.
 pub fn Tally.split(self, sizes: [Int], edit rng: Rng) -> List<Tally<Category>> fails Refusal {
-  claim succeeds == (is_table(sizes) and sizes.sum() == @total)
-  claim if succeeds { @are_subsamples(result, sizes) and @is_sum_of(result) }
+  tested claim succeeds == (is_table(sizes) and sizes.sum() == @total)
+  tested claim if succeeds { @are_subsamples(result, sizes) and @is_sum_of(result) }
 
   for size in sizes { @check_size(size) }
   if sizes.sum(size => i128(size)) != @total { fail :wrong_sum_of_sizes(@total) }
@@ -154,9 +157,9 @@ pub fn Tally.split(self, sizes: [Int], edit rng: Rng) -> List<Tally<Category>> f
 // Deals every unit into this many parts of one size. If the total doesn't divide, the first parts
 // get one unit more.
 pub fn Tally.split_evenly(self, parts: Int, edit rng: Rng) -> List<Tally<Category>> fails Refusal {
-  claim succeeds == (parts >= 1)
-  claim if succeeds { result.size == parts and @is_sum_of(result) }
-  claim if succeeds {
+  tested claim succeeds == (parts >= 1)
+  tested claim if succeeds { result.size == parts and @is_sum_of(result) }
+  tested claim if succeeds {
     every part in result { @total / parts <= part.total <= @total / parts + 1 }
   }
 
@@ -166,10 +169,10 @@ pub fn Tally.split_evenly(self, parts: Int, edit rng: Rng) -> List<Tally<Categor
 
 // Keeps each unit with this probability, whatever happens to the others, so the total varies.
 pub fn Tally.thin(self, probability: F64, edit rng: Rng) -> Tally<Category> fails Refusal {
-  claim succeeds == (0.0 <= probability <= 1.0)
-  claim if succeeds { result.is_within(self) }
-  claim if succeeds and probability == 0.0 { result.total == 0 }
-  claim if succeeds and probability == 1.0 { result.total == @total }
+  tested claim succeeds == (0.0 <= probability <= 1.0)
+  tested claim if succeeds { result.is_within(self) }
+  tested claim if succeeds and probability == 0.0 { result.total == 0 }
+  tested claim if succeeds and probability == 1.0 { result.total == @total }
 
   if not (0.0 <= probability <= 1.0) { fail :bad_probability }
 
@@ -182,10 +185,10 @@ pub fn Tally.thin(self, probability: F64, edit rng: Rng) -> Tally<Category> fail
 // others. So the sizes of the parts vary, and a weight of 0 gives an empty part.
 pub fn Tally.split_by_weights(self, weights: [F64], edit rng: Rng) -> List<Tally<Category>>
     fails Refusal {
-  claim succeeds
+  tested claim succeeds
     == ((every weight in weights { weight.is_finite() and weight >= 0.0 })
       and any weight in weights { weight > 0.0 })
-  claim if succeeds { result.size == weights.size and @is_sum_of(result) }
+  tested claim if succeeds { result.size == weights.size and @is_sum_of(result) }
 
   if weights.find_where(weight => not weight.is_finite() or weight < 0.0) is some(at) {
     fail :bad_weight(at)
@@ -204,26 +207,35 @@ fn Tally.check_size(self, size: Int) fails Refusal {
 
 fn Tally.pick(self, size: Int, edit rng: Rng) -> Tally<Category> {
   proved require 0 <= size <= @total
-  claim result.total == size and result.is_within(self)
+  tested claim result.total == size and result.is_within(self)
 
-  Tally { names: @names, counts: subtotals.pick(@counts, size, edit rng), total: size }
+  var counts = List.filled(@counts.size, 0), tree = List.filled(@tree.size, 0)
+  subtotals.pick(@counts, @tree, @total, size, edit counts, edit tree, edit rng)
+  Tally { names: @names, counts, total: size, tree }
 }
 
-// Picks each part from the units that the earlier ones left.
+// Picks each part from the units that the earlier ones left. The last part is all that remains.
 fn Tally.deal(self, sizes: [Int], edit rng: Rng) -> List<Tally<Category>> {
   proved require is_table(sizes) and sizes.sum() == @total
-  claim @are_subsamples(result, sizes) and @is_sum_of(result)
+  tested claim @are_subsamples(result, sizes) and @is_sum_of(result)
 
-  var parts = List<Tally<Category>>(), rest = copy @counts
-  for done, size in sizes {
-    invariant subtotals.fits_in(rest, @counts) and rest.sum() == sizes[done..].sum()
-    invariant every at, count in @counts { units_at(parts, at) + rest[at] == count }
+  if sizes.is_empty() { return [] }
 
-    counts = subtotals.take_out(edit rest, size, edit rng)
-    parts.push(Tally { names: @names, counts, total: size })
+  var parts = List<Tally<Category>>(), rest = self
+  for size in sizes[..sizes.size - 1] {
+    part = rest.pick(size, edit rng)
+    rest.remove(part)
+    parts.push(part)
   }
 
+  parts.push(rest)
   parts
+}
+
+fn Tally.remove(edit self, part: Tally<Category>) {
+  subtotals.subtract(edit @counts, part.counts)
+  subtotals.subtract(edit @tree, part.tree)
+  @total -= part.total
 }
 
 // Whether this table has the same categories as `whole`, in the same order, and no more of any.
