@@ -4,7 +4,7 @@
 // keep. Its shape depends only on its width, so its nodes are read from a table, in one loop.
 
 import random { Rng }
-import ./hypergeometric
+import ./quick
 
 pub const capacity = 64
 
@@ -43,7 +43,7 @@ pub simd fn pick(counts: [Int], size: Int, edit picked: [Int], edit rng: Rng) {
 
     left = before[node.middle] - before[node.start]
     right = before[node.end] - before[node.middle]
-    on_left = hypergeometric.draw(left, right, picks, edit rng)
+    on_left = quick.draw(left, right, picks, edit rng)
     picked[node.start] = on_left
     picked[node.middle] = picks - on_left
   }

@@ -1,12 +1,13 @@
 // Says how many units of a sample fall on the left, when they're picked from two sides without
 // being put back.
 
+import hint
 import random { Rng }
 import ./logarithms { factorial_bend, ln_ratio }
 import ./rejection { Peak }
 
 // Up to this many units, picking each one is quicker than rejection.
-const few_units = 24
+pub const few_units = 24
 
 // Picks `size` of the `left + right` units, and returns how many of those were on the left.
 pub fn draw(left: Int, right: Int, size: Int, edit rng: Rng) -> Int {
@@ -62,6 +63,16 @@ fn likeliest(left: Int, right: Int, size: Int) -> Outcome {
 
 fn by_rejection(mode: Outcome, edit rng: Rng) -> Int {
   mode.peak().draw(edit rng, count => mode.ln_height(count))
+}
+
+// Makes one of the tries that `draw` does when no group has few units.
+pub fn try_once(left: Int, right: Int, size: Int, level_bits: u64, across_bits: u64) -> Int? {
+  require left >= 0, right >= 0, 0 <= size <= left + right <= Int.max_value()
+  claim if result is some(count) { 0 <= count <= left and 0 <= size - count <= right }
+
+  hint.no_inline()
+  mode = likeliest(left, right, size)
+  mode.peak().try_once(level_bits, across_bits, count => mode.ln_height(count))
 }
 
 // The fewest and the most units that any sample of this size can have on the left.

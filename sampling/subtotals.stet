@@ -10,7 +10,7 @@
 
 import random { Rng }
 import ./blocks
-import ./hypergeometric
+import ./quick
 
 // Returns the subtotals that a table with these counts keeps.
 pub fn of(counts: [Int]) -> List<Int> {
@@ -56,7 +56,7 @@ pub fn pick(
 
   (middle, fork) = (counts.size / 2, subtotals.size / 2 + 1)
   left = subtotals[0]
-  on_left = hypergeometric.draw(left, total - left, size, edit rng)
+  on_left = quick.draw(left, total - left, size, edit rng)
   pick(
     counts[..middle],
     subtotals[1..fork],

@@ -1,0 +1,79 @@
+// Settles nearly every try of a hypergeometric draw, without a logarithm or the exact mode.
+//
+// A try of rejection.stet keeps its count if 2 * ln(the mode's chance / the count's) is at most
+// -4 * ln(level), which is called the level's depth here. At the depth where the two are equal,
+//
+//     distance * (distance + skew * (1 - depth / 3)) - variance * depth
+//
+// is nearly 0, where `distance` is the count less the mean. That's a bell curve with the first of
+// Cornish and Fisher's corrections. Whatever the variance, what's left over has always been between
+// -(1/4 + depth^2 / 9) and 5/8. Those limits were measured, and squeeze.tests checks the verdicts.
+
+import ./rejection { width_per_deviation }
+
+// Levels are grouped in bands, by the top bits of the random number that they come from.
+const band_bits = 9
+const band_count = 1 << band_bits
+
+// The formula's terms at one depth.
+data Edge { depth: F64, tilt: F64, least_leftover: F64 }
+
+const most_leftover = 0.7
+
+// A band's top is at its own index, and its bottom at the next.
+const edges: List<Edge> = List.filled_by(band_count + 1, band => {
+  depth = -4.0 * top_level(band).ln()
+  Edge { depth, tilt: 1.0 - depth / 3.0, least_leftover: -0.27 - depth * depth / 9.0 }
+})
+
+// For each band, how many of the lowest random numbers, and of the highest, propose a hopeless
+// count.
+const fringes: List<u64> = List.filled_by(band_count, band => {
+  // A bell curve keeps the tries within this reach of the middle, which peaks at a level of
+  // 1 / sqrt(e). The extra is for the longer tail of a skewed distribution.
+  level = min(top_level(band), (-0.5).exp())
+  reach = level * (-4.0 * level.ln()).sqrt() / width_per_deviation + 0.002
+  u64(max(0.5 - reach, 0.0).ldexp(64).to_int_clamped(low: 0))
+})
+
+fn top_level(band: Int) -> F64 { max(1.0 - F64(band) / F64(band_count), 1.0.ldexp(-53)) }
+
+fn band_of(level_bits: u64) -> Int { Int(level_bits >> (64 - band_bits)) }
+
+// Whether every distribution discards the try that's made from these two random numbers. That's one
+// try in five. It needs nothing from the draw before, so the processor can find it out early.
+pub inline fn is_hopeless(level_bits: u64, across_bits: u64) -> Bool {
+  fringe = fringes[band_of(level_bits)]
+  across_bits +% fringe < fringe +% fringe  // The highest numbers wrap around to join the lowest.
+}
+
+// `skew` is the third central moment over the variance, as it is for a large total.
+pub data Shape { mean: F64, variance: F64, skew: F64 }
+
+// Returns the shape of a draw that picks `picked` of the units on the two sides.
+pub inline fn Shape.of(left: F64, right: F64, picked: F64, unpicked: F64) -> Shape {
+  // There's one division, and it needn't wait for the draw before this one to give `picked`.
+  total = left + right
+  per_cube = 1.0 / (total * total * (total - 1.0))
+  per_square = per_cube * (total - 1.0)
+  Shape {
+    mean: left * total * per_square * picked,
+    variance: left * right * per_cube * (picked * unpicked),
+    skew: (right - left) * per_square * (unpicked - picked),
+  }
+}
+
+// Whether a possible count is certain to be kept at this level.
+pub inline fn Shape.surely_keeps(self, count: F64, level_bits: u64) -> Bool {
+  top = edges[band_of(level_bits)]
+  @bell(count, top) < @variance * top.depth + top.least_leftover
+}
+
+pub inline fn Shape.surely_discards(self, count: F64, level_bits: u64) -> Bool {
+  bottom = edges[band_of(level_bits) + 1]
+  @bell(count, bottom) > @variance * bottom.depth + most_leftover
+}
+
+inline fn Shape.bell(self, count: F64, edge: Edge) -> F64 {
+  (count - @mean) * (count - (@mean - @skew * edge.tilt))
+}

@@ -1,0 +1,74 @@
+// A verdict that's wrong for a sliver of tries would be too rare for random draws to find, so each
+// count is checked against its exact chance, at the worst level of every band.
+
+import ../tests/inputs { Amount }
+import ./hypergeometric { few_units }
+
+const least = few_units + 1
+
+// Returns the counts for which some verdict is wrong. It walks out from the mode until no level is
+// low enough to keep a count, and checks about five counts in each standard deviation.
+fn misjudged(left: Int, right: Int, size: Int) -> List<Int> {
+  shape = Shape.of(F64(left), F64(right), F64(size), F64(left + right - size))
+  mode = Int((i128(size) + 1) * (i128(left) + 1) / (i128(left) + right + 2))
+  stride = (shape.variance.sqrt() / 5.0).to_int_clamped(low: 1)
+
+  var wrong = List<Int>()
+  for step in [-1, 1] {
+    var count = mode, height = 1.0
+    while height >= 1e-33 {
+      if (count - mode) % stride == 0 and not is_judged_well(shape, F64(count), height.sqrt()) {
+        wrong.push(count)
+      }
+
+      (picked_right, unpicked_left) = (F64(size - count), F64(left - count))
+      unpicked_right = F64(right - (size - count))
+      height *= if step == 1 {
+        picked_right * unpicked_left / ((F64(count) + 1.0) * (unpicked_right + 1.0))
+      } else {
+        F64(count) * unpicked_right / ((picked_right + 1.0) * (unpicked_left + 1.0))
+      }
+
+      count += step
+    }
+  }
+
+  wrong
+}
+
+// Whether every band agrees that the count is kept at the levels up to `highest`, and no others.
+fn is_judged_well(shape: Shape, count: F64, highest: F64) -> Bool {
+  steepest = ((count - shape.mean).abs() + 0.5) / rejection.hat_width(shape.variance)
+  band_count.all_below(band => {
+    bits = u64(band) << (64 - band_bits)
+    (top, bottom) = (1.0 - F64(band) / F64(band_count), 1.0 - F64(band + 1) / F64(band_count))
+    if top > highest and shape.surely_keeps(count, bits) { return false }
+    if max(bottom, 1.2e-16) > highest { return true }
+
+    farthest = u64(((0.5 - steepest * min(top, highest)) * 1.8446744073709552e19).to_int_clamped())
+    not (shape.surely_discards(count, bits)
+      or is_hopeless(bits, farthest)
+      or is_hopeless(bits, ~farthest))
+  })
+}
+
+test "the verdicts hold for small groups" {
+  left = each(least, 31, 50, 200)
+  right = each(least, 26, 77, 1000)
+  for size in [least, (left + right) / 2, left + right - least] {
+    expect misjudged(left, right, size) == []
+  }
+}
+
+// These are the most skewed draws, which are nearly Poisson's.
+test "the verdicts hold for a small share of a rare side" {
+  thousandths = each(1, 100, 499, 501, 999, 1001, 1500, 2001, 3999, 9500, 30_000, 400_000)
+  (rare, common, size) = (1_000_000, 1_000_000_000_000_000, thousandths * 1_000_000)
+  expect misjudged(rare, common, size) == [] and misjudged(common, size, rare) == []
+}
+
+test "the verdicts hold for generated draws" (a: Amount, b: Amount, c: Amount) {
+  left = least + a.up_to(1_000_000)
+  right = least + b.up_to(Int.max_value() - left - least)
+  expect misjudged(left, right, least + c.up_to(left + right - 2 * least)) == []
+}
