@@ -209,8 +209,7 @@ fn Tally.pick(self, size: Int, edit rng: Rng) -> Tally<Category> {
   proved require 0 <= size <= @total
   tested claim result.total == size and result.is_within(self)
 
-  var counts = List.filled(@counts.size, 0), tree = List.filled(@tree.size, 0)
-  subtotals.pick(@counts, @tree, @total, size, edit counts, edit tree, edit rng)
+  (counts, tree) = subtotals.pick(@counts, @tree, @total, size, edit rng)
   Tally { names: @names, counts, total: size, tree }
 }
 

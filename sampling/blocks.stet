@@ -129,3 +129,24 @@ inline fn Node.share(
   picked[first] = on_left
   picked[second] = picks - on_left
 }
+
+// Picks one unit, and returns its category's position.
+pub simd fn pick_one(counts: [Int], edit rng: Rng) -> Int {
+  require 1 <= counts.size <= capacity
+
+  var before: RunningTotals = [0; capacity + 1], total = 0
+  for at, count in counts {
+    total += count
+    before[at + 1] = total
+  }
+
+  var start = 0, end = counts.size
+  while end - start > 1 {
+    middle = (start + end) / 2
+    is_left = quick.is_left(before[middle] - before[start], before[end] - before[middle], edit rng)
+    start = if is_left { start } else { middle }
+    end = if is_left { middle } else { end }
+  }
+
+  start
+}

@@ -36,6 +36,11 @@ pub inline fn draw(left: Int, right: Int, size: Int, edit rng: Rng) -> Int {
   if is_sample | (fewest == left) { marked - missed } else { missed }
 }
 
+// Whether a draw of one unit falls on the left.
+pub inline fn is_left(left: Int, right: Int, edit rng: Rng) -> Bool {
+  if min(left, right) == 0 { right == 0 } else { rng.below(left + right) < left }
+}
+
 inline fn by_rejection(left: Int, right: Int, size: Int, edit rng: Rng) -> Int {
   shape = Shape.of(F64(left), F64(right), F64(size), F64(left + right - size))
   if shape.mean > largest_mean {

@@ -12,6 +12,8 @@ import random { Rng }
 import ./blocks
 import ./quick
 
+const counts_per_cache_line = 8
+
 // Returns the subtotals that a table with these counts keeps.
 pub fn of(counts: [Int]) -> List<Int> {
   var widest = counts.size, nodes = 0
@@ -38,44 +40,101 @@ fn add_up(counts: [Int], edit subtotals: [Int]) -> Int {
   left + right
 }
 
-// Picks `size` of the `total` units, with every set of them equally likely. Writes how many each
-// category gave to `picked`, and their subtotals to `picked_subtotals`. Both start as zeros.
-pub fn pick(
+// Picks `size` of the `total` units, with every set of them equally likely. Returns how many each
+// category gave, and their subtotals.
+pub inline fn pick(
   counts: [Int],
   subtotals: [Int],
   total: Int,
   size: Int,
-  edit picked: [Int],
+  edit rng: Rng,
+) -> (List<Int>, List<Int>) {
+  var picked = List<Int>(), picked_subtotals = List.filled(subtotals.size, 0)
+  picked.reserve_exact(counts.size)
+  Node { start: 0, counts, subtotals, total }.descend(
+    size,
+    edit picked,
+    edit picked_subtotals,
+    edit rng,
+  )
+  picked.grow_to(counts.size, 0)
+  (picked, picked_subtotals)
+}
+
+// `start` is the position of the node's first category in the whole table.
+data Node { start: Int, counts: [Int], subtotals: [Int], total: Int }
+
+// Shares `size` picks among the node's categories. `picked` only grows as far as the last block
+// that gets any, and `picked_subtotals` starts as zeros.
+fn Node.descend(
+  self,
+  size: Int,
+  edit picked: List<Int>,
   edit picked_subtotals: [Int],
   edit rng: Rng,
 ) {
-  decreases subtotals.size
+  decreases @subtotals.size
 
   if size == 0 { return }
-  if subtotals.is_empty() { return blocks.pick(counts, size, edit picked, edit rng) }
+  if size == 1 {
+    return @descend_with_one(edit picked, edit picked_subtotals, edit rng)
+  }
 
-  (middle, fork) = (counts.size / 2, subtotals.size / 2 + 1)
-  left = subtotals[0]
-  on_left = quick.draw(left, total - left, size, edit rng)
-  pick(
-    counts[..middle],
-    subtotals[1..fork],
-    left,
-    on_left,
-    edit picked[..middle],
-    edit picked_subtotals[1..fork],
-    edit rng,
-  )
-  pick(
-    counts[middle..],
-    subtotals[fork..],
-    total - left,
-    size - on_left,
-    edit picked[middle..],
-    edit picked_subtotals[fork..],
-    edit rng,
-  )
+  if @subtotals.is_empty() {
+    reach_block(@start, @counts, edit picked)
+    return blocks.pick(@counts, size, edit picked[@start..], edit rng)
+  }
+
+  (middle, fork) = (@counts.size / 2, @subtotals.size / 2 + 1)
+  left = Node {
+    start: @start,
+    counts: @counts[..middle],
+    subtotals: @subtotals[1..fork],
+    total: @subtotals[0],
+  }
+
+  right = Node {
+    start: @start + middle,
+    counts: @counts[middle..],
+    subtotals: @subtotals[fork..],
+    total: @total - left.total,
+  }
+
+  on_left = quick.draw(left.total, right.total, size, edit rng)
   picked_subtotals[0] = on_left
+  left.descend(on_left, edit picked, edit picked_subtotals[1..fork], edit rng)
+  right.descend(size - on_left, edit picked, edit picked_subtotals[fork..], edit rng)
+}
+
+// A lone unit follows one path, which needs no recursion, and no branch to choose a half.
+fn Node.descend_with_one(
+  self,
+  edit picked: List<Int>,
+  edit picked_subtotals: [Int],
+  edit rng: Rng,
+) {
+  var start = 0, end = @counts.size, node = 0, nodes = @subtotals.size, total = @total
+  while nodes > 0 {
+    (left, middle) = (@subtotals[node], (start + end) / 2)
+    right = total - left
+    is_left = quick.is_left(left, right, edit rng)
+    picked_subtotals[node] = Int(is_left)
+    nodes /= 2
+    node += if is_left { 1 } else { 1 + nodes }
+    start = if is_left { start } else { middle }
+    end = if is_left { middle } else { end }
+    total = if is_left { left } else { right }
+  }
+
+  reach_block(@start + start, @counts[start..end], edit picked)
+  picked[@start + start + blocks.pick_one(@counts[start..end], edit rng)] = 1
+}
+
+// Adds zeros to `picked`, up to the end of a block. A small sample's blocks are far apart, so the
+// zeros are written while the counts are on their way from memory.
+inline fn reach_block(start: Int, counts: [Int], edit picked: List<Int>) {
+  for at in 0..=blocks.capacity by counts_per_cache_line { counts.prefetch(at) }
+  picked.grow_to(start + counts.size, 0)
 }
 
 // Takes a part's counts, or its subtotals, from those of the whole.

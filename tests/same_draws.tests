@@ -50,6 +50,16 @@ test "a table of any length draws plainly" {
   }
 }
 
+test "a few units are drawn plainly from many categories" {
+  var rng = random.new(1)
+  (categories, share_held) = (each(64, 65, 129, 1000), each(0.02, 0.5, 1.0))
+  whole = tallies.from_counts(List.filled_by(categories, _ => {
+    Int(rng.chance(share_held)) * rng.between(1, 3)
+  }))
+
+  for size in 0..=min(whole.total, 8) { expect draws_plainly(whole, size, rng.next()) }
+}
+
 test "words draw plainly" {
   var rng = random.new(1), counts = List.filled_by(3000, rank => 1_500_000 / (rank + 1))
   rng.shuffle(edit counts)
