@@ -5,6 +5,7 @@
 
 import hint
 import random { Rng }
+import ./heights { Heights }
 import ./hypergeometric { few_units }
 import ./rejection
 import ./squeeze { Shape }
@@ -13,7 +14,11 @@ import ./squeeze { Shape }
 const largest_mean = 1e10
 const doubt = 1e-4
 
-// Floats of this size have no fraction, so adding it rounds a number to a whole one.
+// Below this variance, squeeze.stet is unsure so often that it's quicker to list the heights.
+const narrow_variance = 2.0
+
+// Floats of this size have no fraction, so adding it rounds a number, and leaves that in the sum's
+// low bits. Past 2^51 it gives some other huge count, which is just as sure to be discarded.
 const rounder = F64(3 << 51)
 
 // Picks `size` of the `left + right` units, and returns how many of those were on the left.
@@ -43,41 +48,75 @@ pub inline fn is_left(left: Int, right: Int, edit rng: Rng) -> Bool {
 
 inline fn by_rejection(left: Int, right: Int, size: Int, edit rng: Rng) -> Int {
   shape = Shape.of(F64(left), F64(right), F64(size), F64(left + right - size))
-  if shape.mean > largest_mean {
+  width = rejection.hat_width(shape.variance)
+  if shape.variance < narrow_variance or shape.mean > largest_mean {
     hint.cold_path()
-    (count, after) = draw_plainly(left, right, size, rng)
-    rng = after
+
+    // Passing a copy lets the caller's generator stay in registers.
+    var lent = rng
+    count = by_heights(left, right, size, shape.mean, width, edit lent)
+    rng = lent
     return count
   }
 
-  width = rejection.hat_width(shape.variance)
   loop {
     (level_bits, across_bits) = (rng.next(), rng.next())
     if squeeze.is_hopeless(level_bits, across_bits) { continue }
 
-    slope = F64(Int(across_bits >> 11) - (1 << 52)) / F64((1 << 53) - Int(level_bits >> 11))
-    proposal = shape.mean + width * slope
-    shifted = proposal + rounder
-    nearest = shifted - rounder
-    if (proposal - nearest).abs() < 0.5 - doubt {
-      if shape.surely_keeps(nearest, level_bits) {
-        count = Int.wrap(shifted.bits() -% rounder.bits())
-        if 0 <= count <= left and 0 <= size - count <= right { return count }
+    proposal = Proposal.of(shape.mean, width, level_bits, across_bits)
+    if proposal.is_clear {
+      if shape.surely_keeps(proposal.rounded, level_bits)
+          and proposal.is_possible(left, right, size) {
+        return proposal.count
       }
 
-      if shape.surely_discards(nearest, level_bits) { continue }
+      if shape.surely_discards(proposal.rounded, level_bits) { continue }
     }
 
     hint.cold_path()
-    if hypergeometric.try_once(left, right, size, level_bits, across_bits) is some(kept) {
-      return kept
-    }
+    return hypergeometric.try_once(left, right, size, level_bits, across_bits) else continue
   }
 }
 
-// This takes a copy of the generator, so that its callers can keep theirs in registers.
-fn draw_plainly(left: Int, right: Int, size: Int, take rng: Rng) -> (Int, Rng) {
+// Draws from a narrow peak, or leaves one whose mean is too large to the plain draw.
+simd fn by_heights(left: Int, right: Int, size: Int, mean: F64, width: F64, edit rng: Rng) -> Int {
   hint.no_inline()
-  count = hypergeometric.draw(left, right, size, edit rng)
-  (count, rng)
+  if mean > largest_mean { return hypergeometric.draw(left, right, size, edit rng) }
+
+  heights = Heights.of(left, right, size)
+  loop {
+    (level_bits, across_bits) = (rng.next(), rng.next())
+    proposal = Proposal.of(mean, width, level_bits, across_bits)
+    if proposal.is_clear {
+      if heights.surely_discards(proposal.count, proposal.level) { continue }
+      if heights.surely_keeps(proposal.count, proposal.level)
+          and proposal.is_possible(left, right, size) {
+        return proposal.count
+      }
+    }
+
+    if squeeze.is_hopeless(level_bits, across_bits) { continue }
+    return hypergeometric.try_once(left, right, size, level_bits, across_bits) else continue
+  }
+}
+
+// The count that a try proposes, also as a float. It's clear if rounding can't have changed it.
+data Proposal { count: Int, rounded: F64, level: F64, is_clear: Bool }
+
+inline fn Proposal.of(mean: F64, width: F64, level_bits: u64, across_bits: u64) -> Proposal {
+  level = F64((1 << 53) - Int(level_bits >> 11))
+  across = F64(Int(across_bits >> 11) - (1 << 52))
+  point = mean + width * (across / level)
+  shifted = point + rounder
+  rounded = shifted - rounder
+  Proposal {
+    count: Int.wrap(shifted.bits() -% rounder.bits()),
+    rounded,
+    level: level / F64(1 << 53),
+    is_clear: (point - rounded).abs() < 0.5 - doubt,
+  }
+}
+
+inline fn Proposal.is_possible(self, left: Int, right: Int, size: Int) -> Bool {
+  0 <= @count <= left and 0 <= size - @count <= right
 }

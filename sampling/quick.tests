@@ -31,3 +31,10 @@ test "a draw is the plain one on both sides of the largest mean" {
   right = each(30, 5000, left, 9_000_000_000_000_000_000)
   expect draws_plainly(left, right, (left + right) / 2, 1, 20_000)
 }
+
+test "a draw from a narrow peak is the plain one" {
+  rare = each(300, 60_000, 160_000, 319_000, 322_000)
+  size = each(1000, 159_999_000)
+  expect draws_plainly(rare, 160_000_000 - rare, size, 1, 20_000)
+  expect draws_plainly(160_000_000 - rare, rare, size, 1, 20_000)
+}
