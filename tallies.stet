@@ -92,18 +92,22 @@ fn checked_total(counts: [Int]) -> Int fails Refusal {
 pub fn Tally.categories(self) -> List<Category> { @names.keys() }
 
 // Returns how many units a category holds, or none if the table has no such category.
-pub fn Tally.get(self, category: read Category) -> Int? { @count_at(try @names.position(category)) }
+pub fn Tally.get(self, category: read Category) -> Int? {
+  count_at(@counts, try @names.position(category))
+}
 
 // Returns every category with its count, in their order.
-pub fn Tally.to_map(self) -> Map<Category, Int> {
-  var counts = copy @names.value
-  for at in 0..counts.size { counts.value_at(at) = @count_at(at) }
-  counts
+pub fn Tally.to_map(take self) -> Map<Category, Int> {
+  // The names are only copied if some table still needs them.
+  Tally { names, counts, .. } = take self
+  var named = names.into_owned()
+  for at in 0..named.size { named.value_at(at) = count_at(counts, at) }
+  named
 }
 
 // Tally's claims rule this panic out. A plain index would be rejected in a user's release, where
 // the guards of generic code have to be proved without those claims.
-fn Tally.count_at(self, at: Int) -> Int { @counts.get(at) else panic("every name has a count") }
+fn count_at(counts: [Int], at: Int) -> Int { counts.get(at) else panic("every name has a count") }
 
 // Picks exactly `size` units without putting any back. Every set of that many is equally likely.
 pub fn Tally.subsample(self, size: Int, edit rng: Rng) -> Tally<Category> fails Refusal {

@@ -16,6 +16,18 @@ test "a map comes back as it went in" (entries: List<(Text, u32)>) {
   expect counts.all((word, count) => tally.get(word) == count)
 }
 
+test "a map that goes in or comes out can be changed without changing a table" {
+  var given = Map<Text, Int>.of_pairs([("yes", 9), ("no", 7)]), rng = random.new(1)
+  votes = from_map(given)
+  poll = votes.subsample(0, edit rng)
+  var returned = poll.to_map()
+  given.swap_remove("yes")
+  returned["blank"] = 1
+  expect given.keys() == ["no"] and returned.values() == [0, 0, 1]
+  expect votes.to_map().into_list() == [("yes", 9), ("no", 7)]
+  expect poll.categories() == ["yes", "no"] and poll.get("yes") == 0
+}
+
 test "tables are compared by name, and not by position" {
   tally = from_map(Map.of_pairs([(true, 1), (false, 2)]))
   expect from_map(Map.of_pairs([(false, 2), (true, 1)])).to_map() == tally.to_map()
