@@ -51,12 +51,8 @@ pub inline fn pick(
 ) -> (List<Int>, List<Int>) {
   var picked = List<Int>(), picked_subtotals = List.filled(subtotals.size, 0)
   picked.reserve_exact(counts.size)
-  Node { start: 0, counts, subtotals, total }.descend(
-    size,
-    edit picked,
-    edit picked_subtotals,
-    edit rng,
-  )
+  root = Node { start: 0, counts, subtotals, total }
+  root.descend(size, edit picked, edit picked_subtotals, edit rng)
   picked.grow_to(counts.size, 0)
   (picked, picked_subtotals)
 }
@@ -76,65 +72,48 @@ fn Node.descend(
   decreases @subtotals.size
 
   if size == 0 { return }
+  if @subtotals.is_empty() { return @pick_in_block(size, edit picked, edit rng) }
+
+  (left, right, nodes) = (@subtotals[0], @total - @subtotals[0], @subtotals.size / 2)
   if size == 1 {
-    return @descend_with_one(edit picked, edit picked_subtotals, edit rng)
-  }
-
-  if @subtotals.is_empty() {
-    reach_block(@start, @counts, edit picked)
-    return blocks.pick(@counts, size, edit picked[@start..], edit rng)
-  }
-
-  (middle, fork) = (@counts.size / 2, @subtotals.size / 2 + 1)
-  left = Node {
-    start: @start,
-    counts: @counts[..middle],
-    subtotals: @subtotals[1..fork],
-    total: @subtotals[0],
-  }
-
-  right = Node {
-    start: @start + middle,
-    counts: @counts[middle..],
-    subtotals: @subtotals[fork..],
-    total: @total - left.total,
-  }
-
-  on_left = quick.draw(left.total, right.total, size, edit rng)
-  picked_subtotals[0] = on_left
-  left.descend(on_left, edit picked, edit picked_subtotals[1..fork], edit rng)
-  right.descend(size - on_left, edit picked, edit picked_subtotals[fork..], edit rng)
-}
-
-// A lone unit follows one path, which needs no recursion, and no branch to choose a half.
-fn Node.descend_with_one(
-  self,
-  edit picked: List<Int>,
-  edit picked_subtotals: [Int],
-  edit rng: Rng,
-) {
-  var start = 0, end = @counts.size, node = 0, nodes = @subtotals.size, total = @total
-  while nodes > 0 {
-    (left, middle) = (@subtotals[node], (start + end) / 2)
-    right = total - left
     is_left = quick.is_left(left, right, edit rng)
-    picked_subtotals[node] = Int(is_left)
-    nodes /= 2
-    node += if is_left { 1 } else { 1 + nodes }
-    start = if is_left { start } else { middle }
-    end = if is_left { middle } else { end }
-    total = if is_left { left } else { right }
+    picked_subtotals[0] = Int(is_left)
+    first = if is_left { 1 } else { 1 + nodes }
+    @half(is_left).descend(1, edit picked, edit picked_subtotals[first..first + nodes], edit rng)
+  } else {
+    on_left = quick.draw(left, right, size, edit rng)
+    picked_subtotals[0] = on_left
+    @half(true).descend(on_left, edit picked, edit picked_subtotals[1..1 + nodes], edit rng)
+    @half(false).descend(size - on_left, edit picked, edit picked_subtotals[1 + nodes..], edit rng)
   }
-
-  reach_block(@start + start, @counts[start..end], edit picked)
-  picked[@start + start + blocks.pick_one(@counts[start..end], edit rng)] = 1
 }
 
-// Adds zeros to `picked`, up to the end of a block. A small sample's blocks are far apart, so the
-// zeros are written while the counts are on their way from memory.
-inline fn reach_block(start: Int, counts: [Int], edit picked: List<Int>) {
-  for at in 0..=blocks.capacity by counts_per_cache_line { counts.prefetch(at) }
-  picked.grow_to(start + counts.size, 0)
+// This has no branch, since the way that a lone unit goes can't be predicted.
+inline fn Node.half(self, is_left: Bool) -> Node {
+  (middle, nodes) = (@counts.size / 2, @subtotals.size / 2)
+  (left, right) = (@subtotals[0], @total - @subtotals[0])
+  from = if is_left { 0 } else { middle }
+  to = if is_left { middle } else { @counts.size }
+  first = if is_left { 1 } else { 1 + nodes }
+  Node {
+    start: @start + from,
+    counts: @counts[from..to],
+    subtotals: @subtotals[first..first + nodes],
+    total: if is_left { left } else { right },
+  }
+}
+
+inline fn Node.pick_in_block(self, size: Int, edit picked: List<Int>, edit rng: Rng) {
+  // A small sample's blocks are far apart, so the zeros between them are written while the counts
+  // are on their way from memory.
+  for at in 0..=blocks.capacity by counts_per_cache_line { @counts.prefetch(at) }
+  picked.grow_to(@start + @counts.size, 0)
+
+  if size == 1 {
+    picked[@start + blocks.pick_one(@counts, edit rng)] = 1
+  } else {
+    blocks.pick(@counts, size, edit picked[@start..], edit rng)
+  }
 }
 
 // Takes a part's counts, or its subtotals, from those of the whole.
