@@ -6,6 +6,7 @@ must only panic explicitly
 
 import random { Rng }
 import ./sampling/binomial
+import ./sampling/blocks { fits_in }
 import ./sampling/part_sizes
 import ./sampling/subtotals
 
@@ -26,6 +27,7 @@ pub type Tally<Category: Key + Copy + Owned> {
   claim @counts.size == @names.size
   claim every count in @counts { count >= 0 }
   claim @total == @counts.sum()
+  claim subtotals.are_for(@tree, @counts)
 
 // Why a table or a request was refused. A position counts from 0.
 pub type Refusal =
@@ -111,8 +113,8 @@ fn count_at(counts: [Int], at: Int) -> Int { counts.get(at) else panic("every na
 
 // Picks exactly `size` units without putting any back. Every set of that many is equally likely.
 pub fn Tally.subsample(self, size: Int, edit rng: Rng) -> Tally<Category> fails Refusal {
-  tested claim succeeds == (0 <= size <= @total)
-  tested claim if succeeds { result.total == size and result.is_within(self) }
+  claim succeeds == (0 <= size <= @total)
+  claim if succeeds { result.total == size and result.is_within(self) }
 
   @check_size(size)
   @pick(size, edit rng)
@@ -121,10 +123,10 @@ pub fn Tally.subsample(self, size: Int, edit rng: Rng) -> Tally<Category> fails 
 // Returns a subsample of each size, each drawn from the one before it, so the largest size has to
 // come first. Taken by itself, every rung is a fair subsample of this table.
 pub fn Tally.ladder(self, sizes: [Int], edit rng: Rng) -> List<Tally<Category>> fails Refusal {
-  tested claim succeeds
+  claim succeeds
     == every at, size in sizes { 0 <= size <= @total and (at == 0 or size <= sizes[at - 1]) }
-  tested claim if succeeds { @are_subsamples(result, sizes) }
-  tested claim if succeeds {
+  claim if succeeds { @are_subsamples(result, sizes) }
+  claim if succeeds {
     every at in 1..result.size { result[at].is_within(result[at - 1]) }
   }
 
@@ -150,8 +152,8 @@ pub fn Tally.ladder(self, sizes: [Int], edit rng: Rng) -> List<Tally<Category>> 
 // Deals every unit into parts of exactly these sizes, which have to add up to the total. Every such
 // deal is equally likely.
 pub fn Tally.split(self, sizes: [Int], edit rng: Rng) -> List<Tally<Category>> fails Refusal {
-  tested claim succeeds == (is_table(sizes) and sizes.sum() == @total)
-  tested claim if succeeds { @are_subsamples(result, sizes) and @is_sum_of(result) }
+  claim succeeds == (is_table(sizes) and sizes.sum() == @total)
+  claim if succeeds { @are_subsamples(result, sizes) and @is_sum_of(result) }
 
   for size in sizes { @check_size(size) }
   if sizes.sum(size => i128(size)) != @total { fail :wrong_sum_of_sizes(@total) }
@@ -161,9 +163,9 @@ pub fn Tally.split(self, sizes: [Int], edit rng: Rng) -> List<Tally<Category>> f
 // Deals every unit into this many parts of one size. If the total doesn't divide, the first parts
 // get one unit more.
 pub fn Tally.split_evenly(self, parts: Int, edit rng: Rng) -> List<Tally<Category>> fails Refusal {
-  tested claim succeeds == (parts >= 1)
-  tested claim if succeeds { result.size == parts and @is_sum_of(result) }
-  tested claim if succeeds {
+  claim succeeds == (parts >= 1)
+  claim if succeeds { result.size == parts and @is_sum_of(result) }
+  claim if succeeds {
     every part in result { @total / parts <= part.total <= @total / parts + 1 }
   }
 
@@ -173,10 +175,10 @@ pub fn Tally.split_evenly(self, parts: Int, edit rng: Rng) -> List<Tally<Categor
 
 // Keeps each unit with this probability, whatever happens to the others, so the total varies.
 pub fn Tally.thin(self, probability: F64, edit rng: Rng) -> Tally<Category> fails Refusal {
-  tested claim succeeds == (0.0 <= probability <= 1.0)
-  tested claim if succeeds { result.is_within(self) }
-  tested claim if succeeds and probability == 0.0 { result.total == 0 }
-  tested claim if succeeds and probability == 1.0 { result.total == @total }
+  claim succeeds == (0.0 <= probability <= 1.0)
+  claim if succeeds { result.is_within(self) }
+  claim if succeeds and probability == 0.0 { result.total == 0 }
+  claim if succeeds and probability == 1.0 { result.total == @total }
 
   if not (0.0 <= probability <= 1.0) { fail :bad_probability }
 
@@ -189,10 +191,10 @@ pub fn Tally.thin(self, probability: F64, edit rng: Rng) -> Tally<Category> fail
 // others. So the sizes of the parts vary, and a weight of 0 gives an empty part.
 pub fn Tally.split_by_weights(self, weights: [F64], edit rng: Rng) -> List<Tally<Category>>
     fails Refusal {
-  tested claim succeeds
+  claim succeeds
     == ((every weight in weights { weight.is_finite() and weight >= 0.0 })
       and any weight in weights { weight > 0.0 })
-  tested claim if succeeds { result.size == weights.size and @is_sum_of(result) }
+  claim if succeeds { result.size == weights.size and @is_sum_of(result) }
 
   if weights.find_where(weight => not weight.is_finite() or weight < 0.0) is some(at) {
     fail :bad_weight(at)
@@ -211,7 +213,7 @@ fn Tally.check_size(self, size: Int) fails Refusal {
 
 fn Tally.pick(self, size: Int, edit rng: Rng) -> Tally<Category> {
   proved require 0 <= size <= @total
-  tested claim result.total == size and result.is_within(self)
+  claim result.total == size and result.is_within(self)
 
   (counts, tree) = subtotals.pick(@counts, @tree, @total, size, edit rng)
   Tally { names: @names, counts, total: size, tree }
@@ -220,12 +222,16 @@ fn Tally.pick(self, size: Int, edit rng: Rng) -> Tally<Category> {
 // Picks each part from the units that the earlier ones left. The last part is all that remains.
 fn Tally.deal(self, sizes: [Int], edit rng: Rng) -> List<Tally<Category>> {
   proved require is_table(sizes) and sizes.sum() == @total
-  tested claim @are_subsamples(result, sizes) and @is_sum_of(result)
+  claim @are_subsamples(result, sizes) and @is_sum_of(result)
 
   if sizes.is_empty() { return [] }
 
   var parts = List<Tally<Category>>(), rest = self
-  for size in sizes[..sizes.size - 1] {
+  for done, size in sizes[..sizes.size - 1] {
+    invariant rest.is_within(self) and rest.total == sizes[done..].sum()
+    invariant every at, count in @counts { units_at(parts, at) + rest.counts[at] == count }
+    invariant @are_subsamples(parts, sizes[..done])
+
     part = rest.pick(size, edit rng)
     rest.remove(part)
     parts.push(part)
@@ -236,14 +242,17 @@ fn Tally.deal(self, sizes: [Int], edit rng: Rng) -> List<Tally<Category>> {
 }
 
 fn Tally.remove(edit self, part: Tally<Category>) {
-  subtotals.subtract(edit @counts, part.counts)
-  subtotals.subtract(edit @tree, part.tree)
+  proved require part.is_within(self)
+  claim @is_within(old self) and @total == old @total - part.total
+  claim subtotals.is_difference(@counts, old @counts, part.counts)
+
+  subtotals.remove(edit @counts, edit @tree, part.counts, part.tree)
   @total -= part.total
 }
 
 // Whether this table has the same categories as `whole`, in the same order, and no more of any.
 pub spec fn Tally.is_within(self, whole: Tally<Category>) -> Bool {
-  identical(@names, whole.names) and subtotals.fits_in(@counts, whole.counts)
+  identical(@names, whole.names) and fits_in(@counts, whole.counts)
 }
 
 // Whether there's a table of each size, and each is within this one.

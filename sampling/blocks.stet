@@ -4,53 +4,14 @@
 // keep. Its shape depends only on its width, so its nodes are read from a table, in one loop. Sets
 // of its nodes or its categories are bit masks, which pass over the empty ones without a branch.
 
+part proofs/blocks
+
 import masks
 import random { Rng }
+import ./layouts { Layout, Node }
 import ./quick
 
-pub const capacity = 64
-
-type Position = u8 where it <= capacity
-
-// The left half is the categories from `start` up to `middle`, and the right half goes on to `end`.
-data Node { start: Position, middle: Position, end: Position, descendants: u64 }
-
-data Layout {
-  // These are in the order that they're drawn.
-  nodes: List<Node>,
-  // For each category, the nodes that have it in their left half, and in their right.
-  left_of: List<u64>,
-  right_of: List<u64>,
-}
-
-const layouts: List<Layout> = List.filled_by(capacity + 1, width => Layout.of(u8(width)))
-
-fn Layout.of(width: Position) -> Layout {
-  var layout = Layout {
-    nodes: [],
-    left_of: List.filled(width, u64(0)),
-    right_of: List.filled(width, u64(0)),
-  }
-
-  _ = layout.add_nodes(0, width)
-  layout
-}
-
-// Adds the nodes over these categories, and returns the set of them.
-fn Layout.add_nodes(edit self, start: Position, end: Position) -> u64 {
-  decreases Int(end) - start
-
-  if Int(end) - start <= 1 { return 0 }
-
-  (at, middle) = (@nodes.size, (start + end) / 2)
-  bit = u64(1) << at
-  for edit nodes in @left_of[start..middle] { nodes |= bit }
-  for edit nodes in @right_of[middle..end] { nodes |= bit }
-  @nodes.push(Node { start, middle, end, descendants: 0 })
-  descendants = @add_nodes(start, middle) | @add_nodes(middle, end)
-  @nodes[at].descendants = descendants
-  bit | descendants
-}
+pub const capacity = layouts.widest
 
 // The units that come before each of a block's categories, and before its end.
 type RunningTotals = [Int; capacity + 1]
@@ -58,73 +19,121 @@ type RunningTotals = [Int; capacity + 1]
 // Picks `size` units, and writes how many each category gave to `picked`, which starts as zeros.
 pub simd fn pick(counts: [Int], size: Int, edit picked: [Int], edit rng: Rng) {
   require 1 <= counts.size <= capacity, picked.size == counts.size
+  proved require are_counts(counts), 1 <= size <= counts.sum(), every n in picked { n == 0 }
+  claim picked.sum() == size and fits_in(picked, counts)
 
   var before: RunningTotals = [0; capacity + 1], total = 0, has_gaps = false
   for at, count in counts {
+    invariant total == counts[..at].sum() and runs_through(before, counts[..at])
+
     total += count
     before[at + 1] = total
     has_gaps |= count == 0
   }
 
-  layout = layouts[counts.size]
+  layout = layouts.of_width(counts.size)
   if has_gaps or size < counts.size {
-    return layout.pick_sparsely(counts, before, size, edit picked, edit rng)
+    return pick_sparsely(layout, counts, before, size, edit picked, edit rng)
   }
 
   picked[0] = size
-  for node in layout.nodes {
-    node.share(before, node.start, node.middle, edit picked, edit rng)
+  spec block = Block { layout, before: before[..counts.size + 1] }
+  spec var undrawn = block.live_nodes()
+  proof starts_on_track(block, picked, 0)
+  for at, node in layout.nodes {
+    invariant block.is_on_track(undrawn, picked) and picked.sum() == size
+    invariant every k in 0..64 { undrawn[k] == (at <= k < layout.nodes.size) }
+
+    spec earlier = picked
+    proof next_node_has_room(block, undrawn, picked, at, node.start, node.middle)
+    share(node, before, node.start, node.middle, edit picked, edit rng)
+    proof sharing_stays_on_track(block, undrawn, earlier, picked, at, node.start, node.middle)
+    spec undrawn = undrawn.with_item_at(at, false)
   }
+
+  proof ends_within_counts(block, undrawn, picked)
 }
 
 // Visits only the nodes that have picks to share, and units on both sides. The others would use no
 // random numbers. A node's picks wait in the first of its categories that holds any units.
-inline fn Layout.pick_sparsely(
-  self,
+inline fn pick_sparsely(
+  layout: Layout,
   counts: [Int],
   before: RunningTotals,
   size: Int,
   edit picked: [Int],
   edit rng: Rng,
 ) {
-  (left_of, right_of) = (@left_of[..counts.size], @right_of[..counts.size])
+  require counts.size <= capacity, picked.size == counts.size
+  proved require layout.is_sound(counts.size), runs_through(before, counts)
+  proved require 1 <= size <= counts.sum(), every n in picked { n == 0 }
+  claim picked.sum() == size and fits_in(picked, counts)
+
+  spec block = Block { layout, before: before[..counts.size + 1] }
+  (left_of, right_of) = (layout.left_of[..counts.size], layout.right_of[..counts.size])
   var held: u64 = 0, has_left: u64 = 0, has_right: u64 = 0
   for at, count in counts {
+    invariant block.has_scanned(at, held, has_left, has_right)
+
+    proof scan_goes_on(block, at, held, has_left, has_right)
     if_held = if count != 0 { u64.max_value() } else { 0 }
     held |= (u64(1) << at) & if_held
     has_left |= left_of[at] & if_held
     has_right |= right_of[at] & if_held
   }
 
+  proof first_held(block, held, 0, counts.size)
   picked[masks.first_set_bit(held)] = size
   var pending = has_left & has_right
+  spec var undrawn = block.live_nodes()
+  proof starts_on_track(block, picked, masks.first_set_bit(held))
+  proof bits_combine(has_left, has_right)
   while pending != 0 {
-    node = @nodes[masks.first_set_bit(pending)]
+    invariant block.is_on_track(undrawn, picked) and picked.sum() == size
+    invariant every k in 0..64 { undrawn[k] == has_bit(pending, k) }
+
+    at = masks.first_set_bit(pending)
+    node = layout.nodes[at]
     pending = masks.clear_first_set_bit(pending)
 
+    proof first_held(block, held, node.start, node.middle)
+    proof first_held(block, held, node.middle, node.end)
     first = node.start + masks.first_set_bit(held >> node.start)
     if picked[first] == 0 {
+      proof bits_combine(pending, node.descendants)
+      proof skipping_stays_on_track(block, undrawn, picked, at, first)
       pending &= ~node.descendants
+      spec undrawn = block.without_subtree(undrawn, at)
     } else {
       second = node.middle + masks.first_set_bit(held >> node.middle)
-      node.share(before, first, second, edit picked, edit rng)
+      spec earlier = picked
+      proof next_node_has_room(block, undrawn, picked, at, first, second)
+      share(node, before, first, second, edit picked, edit rng)
+      proof sharing_stays_on_track(block, undrawn, earlier, picked, at, first, second)
+      spec undrawn = undrawn.with_item_at(at, false)
     }
   }
 }
 
 // Shares the picks that are waiting at `first` between the halves, and moves the right's to
 // `second`.
-inline fn Node.share(
-  self,
+inline fn share(
+  node: Node,
   before: RunningTotals,
   first: Int,
   second: Int,
   edit picked: [Int],
   edit rng: Rng,
 ) {
+  proved require 0 <= first < second < picked.size, picked[second] == 0
+  proved require 0 <= before[node.start] <= before[node.middle] <= before[node.end]
+  proved require 0 <= picked[first] <= before[node.end] - before[node.start]
+  claim is_shared(node, before, old picked, picked, first, second)
+    and picked.sum() == old picked.sum()
+
   picks = picked[first]
-  left = before[@middle] - before[@start]
-  right = before[@end] - before[@middle]
+  left = before[node.middle] - before[node.start]
+  right = before[node.end] - before[node.middle]
   on_left = quick.draw(left, right, picks, edit rng)
   picked[first] = on_left
   picked[second] = picks - on_left
@@ -133,15 +142,21 @@ inline fn Node.share(
 // Picks one unit, and returns its category's position.
 pub simd fn pick_one(counts: [Int], edit rng: Rng) -> Int {
   require 1 <= counts.size <= capacity
+  proved require are_counts(counts), counts.sum() >= 1
+  claim 0 <= result < counts.size and counts[result] >= 1
 
   var before: RunningTotals = [0; capacity + 1], total = 0
   for at, count in counts {
+    invariant total == counts[..at].sum() and runs_through(before, counts[..at])
+
     total += count
     before[at + 1] = total
   }
 
   var start = 0, end = counts.size
   while end - start > 1 {
+    invariant 0 <= start < end <= counts.size and before[start] < before[end]
+
     middle = (start + end) / 2
     is_left = quick.is_left(before[middle] - before[start], before[end] - before[middle], edit rng)
     start = if is_left { start } else { middle }
@@ -149,4 +164,14 @@ pub simd fn pick_one(counts: [Int], edit rng: Rng) -> Int {
   }
 
   start
+}
+
+// Whether none is negative, and their sum fits in an Int.
+pub spec fn are_counts(counts: [Int]) -> Bool {
+  (every count in counts { count >= 0 }) and counts.sum() <= Int.max_value()
+}
+
+// Whether `part` has a count for each of `whole`'s, from 0 up to that one.
+pub spec fn fits_in(part: [Int], whole: [Int]) -> Bool {
+  part.size == whole.size and every at in 0..whole.size { 0 <= part[at] <= whole[at] }
 }

@@ -14,6 +14,8 @@ const error = 1e-4
 pub type Heights { mode: Int, heights: [F32; 2 * reach + 1] }
 
 pub inline fn Heights.of(left: Int, right: Int, size: Int) -> Heights {
+  proved require left >= 0, right >= 0, 0 <= size <= left + right <= Int.max_value()
+
   rough_mode = (F64(left) + 1.0) / (F64(left + right) + 2.0) * (F64(size) + 1.0)
   mode = min(max(rough_mode.to_int_clamped(), size - right), min(left, size))
   (picked_left, picked_right) = (F32(mode), F32(size - mode))
@@ -51,12 +53,11 @@ inline fn times_earlier(row: [F32; reach], gap: Int) -> [F32; reach] {
 }
 
 pub inline fn Heights.surely_keeps(self, count: Int, level: F64) -> Bool {
-  @mode - reach <= count <= @mode + reach and F32(level * level + error) < @at(count)
+  offset = count.saturating_sub(@mode)
+  -reach <= offset <= reach and F32(level * level + error) < @heights[reach + offset]
 }
 
 // Past the end of the list, heights are lower than its last.
 pub inline fn Heights.surely_discards(self, count: Int, level: F64) -> Bool {
-  F32(level * level - error) > @at(count.clamp(@mode - reach, @mode + reach))
+  F32(level * level - error) > @heights[reach + count.saturating_sub(@mode).clamp(-reach, reach)]
 }
-
-inline fn Heights.at(self, count: Int) -> F32 { @heights[count - @mode + reach] }

@@ -23,6 +23,9 @@ const rounder = F64(3 << 51)
 
 // Picks `size` of the `left + right` units, and returns how many of those were on the left.
 pub inline fn draw(left: Int, right: Int, size: Int, edit rng: Rng) -> Int {
+  proved require left >= 0, right >= 0, 0 <= size <= left + right <= Int.max_value()
+  claim 0 <= result <= left and 0 <= size - result <= right
+
   total = left + right
   unpicked = total - size
   fewest = min(min(left, right), min(size, unpicked))
@@ -43,10 +46,16 @@ pub inline fn draw(left: Int, right: Int, size: Int, edit rng: Rng) -> Int {
 
 // Whether a draw of one unit falls on the left.
 pub inline fn is_left(left: Int, right: Int, edit rng: Rng) -> Bool {
+  proved require left >= 0, right >= 0, 1 <= left + right <= Int.max_value()
+  claim if result { left >= 1 } else { right >= 1 }
+
   if min(left, right) == 0 { right == 0 } else { rng.below(left + right) < left }
 }
 
 inline fn by_rejection(left: Int, right: Int, size: Int, edit rng: Rng) -> Int {
+  proved require left >= 0, right >= 0, 0 <= size <= left + right <= Int.max_value()
+  claim 0 <= result <= left and 0 <= size - result <= right
+
   shape = Shape.of(F64(left), F64(right), F64(size), F64(left + right - size))
   width = rejection.hat_width(shape.variance)
   if shape.variance < narrow_variance or shape.mean > largest_mean {
@@ -80,6 +89,9 @@ inline fn by_rejection(left: Int, right: Int, size: Int, edit rng: Rng) -> Int {
 
 // Draws from a narrow peak, or leaves one whose mean is too large to the plain draw.
 simd fn by_heights(left: Int, right: Int, size: Int, mean: F64, width: F64, edit rng: Rng) -> Int {
+  proved require left >= 0, right >= 0, 0 <= size <= left + right <= Int.max_value()
+  claim 0 <= result <= left and 0 <= size - result <= right
+
   hint.no_inline()
   if mean > largest_mean { return hypergeometric.draw(left, right, size, edit rng) }
 

@@ -8,30 +8,43 @@
 // They're a list of the units in each node's left half: the root's, then all of those in its left
 // half, and then as many in its right. Below them are the blocks of blocks.stet.
 
+part proofs/subtotals
+
 import random { Rng }
-import ./blocks
+import ./blocks { are_counts, fits_in }
 import ./quick
 
 const counts_per_cache_line = 8
 
 // Returns the subtotals that a table with these counts keeps.
 pub fn of(counts: [Int]) -> List<Int> {
-  var widest = counts.size, nodes = 0
-  while widest > blocks.capacity {
-    widest -= widest / 2
-    nodes = 2 * nodes + 1
-  }
+  proved require are_counts(counts)
+  claim are_for(result, counts)
 
-  var subtotals = List.filled(nodes, 0)
+  var subtotals = List.filled(nodes_over(counts.size), 0)
   _ = add_up(counts, edit subtotals)
   subtotals
 }
 
+// Returns how many nodes there are above the blocks, which are all on one level.
+fn nodes_over(categories: Size) -> Size {
+  claim result == node_count(categories) and result <= max(categories - 2, 0)
+  decreases categories
+
+  if categories <= blocks.capacity { 0 } else { 2 * nodes_over(categories - categories / 2) + 1 }
+}
+
 // Fills in the subtotals, and returns the total.
 fn add_up(counts: [Int], edit subtotals: [Int]) -> Int {
+  proved require are_counts(counts), is_deep_enough(subtotals.size, counts.size)
+  claim result == counts.sum() and add_up_to(subtotals, counts)
   decreases subtotals.size
 
-  if subtotals.is_empty() { return counts.sum() }
+  if subtotals.is_empty() {
+    var total = 0
+    for count in counts { total += count }
+    return total
+  }
 
   (middle, fork) = (counts.size / 2, subtotals.size / 2 + 1)
   left = add_up(counts[..middle], edit subtotals[1..fork])
@@ -49,16 +62,22 @@ pub inline fn pick(
   size: Int,
   edit rng: Rng,
 ) -> (List<Int>, List<Int>) {
+  proved require are_counts(counts), are_for(subtotals, counts), 0 <= size <= total
+  proved require total == counts.sum()
+  claim result.0.sum() == size and fits_in(result.0, counts) and are_for(result.1, result.0)
+
   var picked = List<Int>(), picked_subtotals = List.filled(subtotals.size, 0)
   picked.reserve_exact(counts.size)
   root = Node { start: 0, counts, subtotals, total }
   root.descend(size, edit picked, edit picked_subtotals, edit rng)
+  spec shares = root.shares(picked)
   picked.grow_to(counts.size, 0)
+  prove picked == shares
   (picked, picked_subtotals)
 }
 
 // `start` is the position of the node's first category in the whole table.
-data Node { start: Int, counts: [Int], subtotals: [Int], total: Int }
+data Node { start: Size, counts: [Int], subtotals: [Int], total: Int }
 
 // Shares `size` picks among the node's categories. `picked` only grows as far as the last block
 // that gets any, and `picked_subtotals` starts as zeros.
@@ -69,9 +88,17 @@ fn Node.descend(
   edit picked_subtotals: [Int],
   edit rng: Rng,
 ) {
+  proved require @can_give(size, picked), add_up_to(@subtotals, @counts)
+  proved require is_deep_enough(@subtotals.size, @counts.size)
+  proved require picked_subtotals.size == @subtotals.size, every n in picked_subtotals { n == 0 }
+  claim @has_given(size, old picked, picked) and add_up_to(picked_subtotals, @shares(picked))
   decreases @subtotals.size
 
-  if size == 0 { return }
+  if size == 0 {
+    proof zeros_add_up(picked_subtotals, @shares(picked))
+    return
+  }
+
   if @subtotals.is_empty() { return @pick_in_block(size, edit picked, edit rng) }
 
   (left, right, nodes) = (@subtotals[0], @total - @subtotals[0], @subtotals.size / 2)
@@ -80,11 +107,19 @@ fn Node.descend(
     picked_subtotals[0] = Int(is_left)
     first = if is_left { 1 } else { 1 + nodes }
     @half(is_left).descend(1, edit picked, edit picked_subtotals[first..first + nodes], edit rng)
+    proof zeros_add_up(
+      if is_left { picked_subtotals[1 + nodes..] } else { picked_subtotals[1..1 + nodes] },
+      if is_left { @right_shares(picked) } else { @left_shares(picked) },
+    )
+    proof halves_join(self, picked)
   } else {
     on_left = quick.draw(left, right, size, edit rng)
     picked_subtotals[0] = on_left
     @half(true).descend(on_left, edit picked, edit picked_subtotals[1..1 + nodes], edit rng)
+    spec left_shares = @left_shares(picked)
     @half(false).descend(size - on_left, edit picked, edit picked_subtotals[1 + nodes..], edit rng)
+    prove @left_shares(picked) == left_shares
+    proof halves_join(self, picked)
   }
 }
 
@@ -104,6 +139,9 @@ inline fn Node.half(self, is_left: Bool) -> Node {
 }
 
 inline fn Node.pick_in_block(self, size: Int, edit picked: List<Int>, edit rng: Rng) {
+  proved require @can_give(size, picked), size >= 1, @counts.size <= blocks.capacity
+  claim @has_given(size, old picked, picked)
+
   // A small sample's blocks are far apart, so the zeros between them are written while the counts
   // are on their way from memory.
   for at in 0..=blocks.capacity by counts_per_cache_line { @counts.prefetch(at) }
@@ -114,16 +152,69 @@ inline fn Node.pick_in_block(self, size: Int, edit picked: List<Int>, edit rng: 
   } else {
     blocks.pick(@counts, size, edit picked[@start..], edit rng)
   }
+
+  prove @shares(picked) == picked[@start..]
 }
 
-// Takes a part's counts, or its subtotals, from those of the whole.
-pub simd fn subtract(edit whole: [Int], part: [Int]) {
+// Takes a part's units out of a table.
+pub fn remove(edit counts: [Int], edit subtotals: [Int], part: [Int], part_subtotals: [Int]) {
+  proved require are_for(subtotals, counts), are_for(part_subtotals, part), fits_in(part, counts)
+  claim is_difference(counts, old counts, part) and counts.sum() == old counts.sum() - part.sum()
+  claim are_for(subtotals, counts)
+
+  spec (whole, whole_subtotals) = (counts, subtotals)
+  proof subtotals_are_not_negative(subtotals, counts)
+  proof subtotals_are_not_negative(part_subtotals, part)
+  subtract(edit counts, part)
+  subtract(edit subtotals, part_subtotals)
+  proof differences_add_up(subtotals, counts, whole_subtotals, whole, part_subtotals, part)
+  proof sum_of_difference(counts, whole, part)
+}
+
+simd fn subtract(edit whole: [Int], part: [Int]) {
   require whole.size == part.size
+  proved require every at, count in part { count >= 0 and whole[at] >= 0 }
+  claim is_difference(whole, old whole, part)
 
   for at, count in part { whole[at] -= count }
 }
 
-// Whether `part` has a count for each of `whole`'s, from 0 up to that one.
-pub spec fn fits_in(part: [Int], whole: [Int]) -> Bool {
-  part.size == whole.size and every at in 0..whole.size { 0 <= part[at] <= whole[at] }
+// Whether these are the subtotals that a table with these counts keeps.
+pub spec fn are_for(subtotals: [Int], counts: [Int]) -> Bool {
+  subtotals.size == node_count(counts.size) and add_up_to(subtotals, counts)
+}
+
+spec fn node_count(categories: Int) -> Int {
+  claim result >= 0
+  claim every width in 0..=categories { is_deep_enough(result, width) }
+
+  if categories <= blocks.capacity { 0 } else { 2 * node_count(categories - categories / 2) + 1 }
+}
+
+// Whether this many nodes fill their levels, and leave no block too wide.
+spec fn is_deep_enough(nodes: Int, categories: Int) -> Bool {
+  decreases nodes
+
+  if nodes <= 0 { return categories <= blocks.capacity }
+  nodes % 2 == 1
+    and is_deep_enough(nodes / 2, categories / 2)
+    and is_deep_enough(nodes / 2, categories - categories / 2)
+}
+
+// Whether each subtotal is the units in its node's left half.
+spec fn add_up_to(subtotals: [Int], counts: [Int]) -> Bool {
+  decreases subtotals.size
+
+  if subtotals.size == 0 { return true }
+
+  (middle, fork) = (counts.size / 2, subtotals.size / 2 + 1)
+  subtotals[0] == counts[..middle].sum()
+    and add_up_to(subtotals[1..fork], counts[..middle])
+    and add_up_to(subtotals[fork..], counts[middle..])
+}
+
+pub spec fn is_difference(rest: [Int], whole: [Int], part: [Int]) -> Bool {
+  rest.size == whole.size
+    and rest.size == part.size
+    and every at in 0..rest.size { rest[at] == whole[at] - part[at] }
 }
