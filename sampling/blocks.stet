@@ -51,6 +51,7 @@ pub simd fn pick(counts: [Int], size: Int, edit picked: [Int], edit rng: Rng) {
     spec undrawn = undrawn.with_item_at(at, false)
   }
 
+  // Once every node is drawn, no category's picks can be waiting to move to another.
   proof ends_within_counts(block, undrawn, picked)
 }
 
@@ -75,7 +76,6 @@ inline fn pick_sparsely(
   for at, count in counts {
     invariant block.has_scanned(at, held, has_left, has_right)
 
-    proof scan_goes_on(block, at, held, has_left, has_right)
     if_held = if count != 0 { u64.max_value() } else { 0 }
     held |= (u64(1) << at) & if_held
     has_left |= left_of[at] & if_held
@@ -87,7 +87,6 @@ inline fn pick_sparsely(
   var pending = has_left & has_right
   spec var undrawn = block.live_nodes()
   proof starts_on_track(block, picked, masks.first_set_bit(held))
-  proof bits_combine(has_left, has_right)
   while pending != 0 {
     invariant block.is_on_track(undrawn, picked) and picked.sum() == size
     invariant every k in 0..64 { undrawn[k] == has_bit(pending, k) }
@@ -100,7 +99,6 @@ inline fn pick_sparsely(
     proof first_held(block, held, node.middle, node.end)
     first = node.start + masks.first_set_bit(held >> node.start)
     if picked[first] == 0 {
-      proof bits_combine(pending, node.descendants)
       proof skipping_stays_on_track(block, undrawn, picked, at, first)
       pending &= ~node.descendants
       spec undrawn = block.without_subtree(undrawn, at)
@@ -155,8 +153,6 @@ pub simd fn pick_one(counts: [Int], edit rng: Rng) -> Int {
 
   var start = 0, end = counts.size
   while end - start > 1 {
-    invariant 0 <= start < end <= counts.size and before[start] < before[end]
-
     middle = (start + end) / 2
     is_left = quick.is_left(before[middle] - before[start], before[end] - before[middle], edit rng)
     start = if is_left { start } else { middle }

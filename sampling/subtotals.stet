@@ -94,10 +94,7 @@ fn Node.descend(
   claim @has_given(size, old picked, picked) and add_up_to(picked_subtotals, @shares(picked))
   decreases @subtotals.size
 
-  if size == 0 {
-    proof zeros_add_up(picked_subtotals, @shares(picked))
-    return
-  }
+  if size == 0 { return }
 
   if @subtotals.is_empty() { return @pick_in_block(size, edit picked, edit rng) }
 
@@ -168,7 +165,6 @@ pub fn remove(edit counts: [Int], edit subtotals: [Int], part: [Int], part_subto
   subtract(edit counts, part)
   subtract(edit subtotals, part_subtotals)
   proof differences_add_up(subtotals, counts, whole_subtotals, whole, part_subtotals, part)
-  proof sum_of_difference(counts, whole, part)
 }
 
 simd fn subtract(edit whole: [Int], part: [Int]) {

@@ -207,21 +207,6 @@ proof fn skipping_stays_on_track(
   require block.is_first_held(first, block.layout.nodes[at].start, block.layout.nodes[at].middle)
   require picked[first] == 0
   claim block.is_on_track(block.without_subtree(undrawn, at), picked)
-
-  node = block.layout.nodes[at]
-  prove every c in Int(node.start)..Int(node.end) { picked[c] == 0 }
-  remaining = block.without_subtree(undrawn, at)
-  prove every k, other in block.layout.nodes {
-    remaining[k] == (undrawn[k] and other.start >= node.end)
-  }
-
-  prove every k, other in block.layout.nodes {
-    if undrawn[k] and not remaining[k] { node.start <= other.start and other.end <= node.end }
-  }
-
-  prove block.goes_top_down(remaining)
-  prove block.waits_at_first(remaining, picked)
-  prove block.respects_drawn(remaining, picked)
 }
 
 proof fn ends_within_counts(block: Block, undrawn: [Bool], picked: [Int]) {
@@ -248,26 +233,6 @@ spec fn Block.has_scanned(self, end: Int, held: u64, has_left: u64, has_right: u
 
 spec fn Block.marks_held(self, end: Int, held: u64) -> Bool {
   every c in 0..64 { has_bit(held, c) == (c < end and @units(c, c + 1) > 0) }
-}
-
-proof fn scan_goes_on(block: Block, at: Int, held: u64, has_left: u64, has_right: u64) {
-  require block.is_sound(),
-    0 <= at < block.width(),
-    block.has_scanned(at, held, has_left, has_right)
-  claim if block.units(at, at + 1) == 0 {
-    block.has_scanned(at + 1, held, has_left, has_right)
-  } else {
-    block.has_scanned(
-      at + 1,
-      held | (u64(1) << at),
-      has_left | block.layout.left_of[at],
-      has_right | block.layout.right_of[at],
-    )
-  }
-
-  set_bit_if(held, at, true)
-  bits_combine(has_left, block.layout.left_of[at])
-  bits_combine(has_right, block.layout.right_of[at])
 }
 
 proof fn first_held(block: Block, held: u64, start: Int, end: Int) {
