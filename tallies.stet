@@ -247,7 +247,14 @@ fn Tally.remove(edit self, part: Tally<Category>) {
   claim subtotals.is_difference(@counts, old @counts, part.counts)
 
   subtotals.remove(edit @counts, edit @tree, part.counts, part.tree)
-  @total -= part.total
+  @total = units_left(@total, part.total)
+}
+
+// This is kept out of generic code, where a user's release couldn't prove that it fits.
+fn units_left(total: Int, taken: Int) -> Int {
+  proved require 0 <= taken <= total
+
+  total - taken
 }
 
 // Whether this table has the same categories as `whole`, in the same order, and no more of any.
