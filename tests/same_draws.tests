@@ -84,3 +84,17 @@ test "votes draw plainly" {
     rng.shuffle(edit counts)
   }
 }
+
+// The plain way shares its hypergeometric draw with the package, so these numbers were taken from
+// the package as it was before it was tuned.
+test "a seed draws what it did in the first release" {
+  var rng = random.new(1), counts = List.filled_by(3000, rank => 4_000_000_000 / (rank + 1).pow(3))
+  rng.shuffle(edit counts)
+  whole = tallies.from_counts(counts)
+  var drawn = whole.split_by_weights([8.0, 1.0, 1.0], edit rng)
+  drawn.push(whole.thin(0.01, edit rng))
+  drawn.append(whole.ladder([2_000_000_000, 100_000], edit rng))
+  checksums = drawn.map(tally => List.filled_by(3000, at => at * tally.counts[at]).sum())
+  expect checksums
+    == [5210112679989, 651300826613, 651180280923, 65130278623, 2708949294837, 135511297]
+}
