@@ -1,7 +1,6 @@
 // Says how many units of a sample fall on the left, when they're picked from two sides without
 // being put back.
 
-import hint
 import random { Rng }
 import ./logarithms { factorial_bend, ln_ratio }
 import ./rejection { Peak }
@@ -70,7 +69,6 @@ pub fn try_once(left: Int, right: Int, size: Int, level_bits: u64, across_bits: 
   require left >= 0, right >= 0, 0 <= size <= left + right <= Int.max_value()
   claim if result is some(count) { 0 <= count <= left and 0 <= size - count <= right }
 
-  hint.no_inline()
   mode = likeliest(left, right, size)
   mode.peak().try_once(level_bits, across_bits, count => mode.ln_height(count))
 }

@@ -3,7 +3,6 @@
 // Each try is worked out roughly, in floats. If that leaves any doubt about which count it proposes
 // or whether the count is kept, hypergeometric.stet settles it.
 
-import hint
 import random { Rng }
 import ./heights { Heights }
 import ./hypergeometric { few_units }
@@ -59,8 +58,6 @@ inline fn by_rejection(left: Int, right: Int, size: Int, edit rng: Rng) -> Int {
   shape = Shape.of(F64(left), F64(right), F64(size), F64(left + right - size))
   width = rejection.hat_width(shape.variance)
   if shape.variance < narrow_variance or shape.mean > largest_mean {
-    hint.cold_path()
-
     // Passing a copy lets the caller's generator stay in registers.
     var lent = rng
     count = by_heights(left, right, size, shape.mean, width, edit lent)
@@ -82,7 +79,6 @@ inline fn by_rejection(left: Int, right: Int, size: Int, edit rng: Rng) -> Int {
       if shape.surely_discards(proposal.rounded, level_bits) { continue }
     }
 
-    hint.cold_path()
     return hypergeometric.try_once(left, right, size, level_bits, across_bits) else continue
   }
 }
@@ -92,7 +88,6 @@ simd fn by_heights(left: Int, right: Int, size: Int, mean: F64, width: F64, edit
   proved require left >= 0, right >= 0, 0 <= size <= left + right <= Int.max_value()
   claim 0 <= result <= left and 0 <= size - result <= right
 
-  hint.no_inline()
   if mean > largest_mean { return hypergeometric.draw(left, right, size, edit rng) }
 
   heights = Heights.of(left, right, size)
