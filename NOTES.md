@@ -1,6 +1,7 @@
 # Notes
 
 ## Open questions
+- Must a seed draw the same tables in every version? SPEC.md doesn't say, so it does. That keeps a draw on one core, since each node takes its random numbers where the one before it stopped.
 - Does a split give parts of exact sizes, or send each unit to a part by chance? SPEC.md doesn't say, so there's a call for each.
 - Should a drawn table drop the categories that got no units? It keeps them at 0, so that tables line up by position.
 
@@ -11,6 +12,7 @@
 4. Each rung of a ladder is contained in the one above it.
 5. Draws are fair: a result is as likely as it would be if every unit were listed and drawn by hand, however large the counts are.
 6. The time that a draw takes depends on the number of categories, even when they hold billions of units.
+7. A generator in a given state gives the draws that tests/plain.tests does, and is left in the same state.
 
 ## Other rules
 - A ladder's sizes may repeat, and may be 0 or the whole total. Sizes that rise are refused and not sorted, so that rung i always has size i.

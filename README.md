@@ -42,13 +42,23 @@ A draw leaves the original alone, and its tables have all of the original's cate
 
 A subsample descends a tree of subtotals, with one hypergeometric draw at each node. Thinning and splitting by weights first settle their sizes by binomial draws. A draw takes a few tries at any size.
 
-bench/main.stet gave these times on one core, for a million categories. Each part or rung costs about as much as a subsample, and takes 8 bytes for each category.
+bench/main.stet gave these times on one core, for a million categories. Each part or rung costs about as much as a subsample, and takes just over 8 bytes for each category.
 
 | Units in the table | Subsample half | Subsample 1,000 | Split in 5 |
 |-|-:|-:|-:|
-| 14 million | 32 ms | 2 ms | 143 ms |
-| 14 billion | 90 ms | 3 ms | 384 ms |
-| 8.6 billion billion | 69 ms | 3 ms | 401 ms |
+| 14 million | 21 ms | under 1 ms | 75 ms |
+| 14 billion | 25 ms | under 1 ms | 109 ms |
+| 8.6 billion billion | 59 ms | under 1 ms | 268 ms |
+
+bench/jobs.stet times three whole jobs. Run it with `stet build bench/jobs.stet -o tmp/jobs && tmp/jobs words genes votes`.
+
+| Job | Time | Peak memory |
+|-|-:|-:|
+| 135 tables drawn from one of 2 million words | 2.5 s | 465 MB |
+| 1,000 maps of 30,000 genes, each subsampled and read back | 0.9 s | 3 MB |
+| 5 million polls of 1,000 votes for 8 candidates | 0.9 s | under 1 MB |
+
+`from_map` copies no names if you don't use the map again, and `to_map()` copies none if no other table still shares them and you don't use this one again.
 
 ## What's proved
 
@@ -65,6 +75,9 @@ These hold for every table and every seed, whenever a call returns. The proofs a
 
 - **Fairness.** Every kind of draw is compared with a model that lists every way to deal a small table's units. Larger draws, up to 2^63 - 1 units, are compared with exact chances or a bell curve. Chances are worked out in 64-bit floats, so they're subject to rounding.
 - **Time.** A draw tries until it succeeds, so it isn't proved to end. Tests limit the random numbers that a call uses for each category.
+- **That the shortcuts change no draw.** Most tries are settled by quick bounds, whose limits were found by measuring. The bounds are checked against exact chances, and whole draws are compared with a plain version's, from the same seed.
 - That `to_map()` and `categories()` copy a table faithfully, and that a weight of 0 gives an empty part.
 
 Four assumptions about floats, in sampling/binomial.stet and sampling/part_sizes.stet, are checked at run time, and would panic if they were wrong. Nothing limits the number of parts or rungs, so too many can use up the memory.
+
+After changing tallies.stet, run slow/release_a_user.sh, which checks that a program that uses the package can still be released.
