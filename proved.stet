@@ -2,12 +2,12 @@
 // by name. This file is only here for its proofs, and the package's users can't import it.
 
 import random { Rng }
-import ./tallies { Tally }
+import ./tallies { Tally, from_map, is_table }
 
 pub fn look_up(counts: Map<Text, Int>, word: Text) -> Int? {
   claim if succeeds { result == counts.get(word) }
 
-  tallies.from_map(counts).get(word)
+  from_map(counts).get(word)
 }
 
 pub proof fn a_draw_never_has_more_of_a_word(part: Tally<Text>, whole: Tally<Text>, word: Text) {
@@ -17,6 +17,24 @@ pub proof fn a_draw_never_has_more_of_a_word(part: Tally<Text>, whole: Tally<Tex
   } else {
     part.get(word) is none
   }
+}
+
+// What `is_within` and `is_sum_of` mean, in terms of the maps that the tables were made from. These
+// go both ways, so that neither can come to ask for less, or for more.
+pub proof fn what_is_within_means(part: Map<Text, Int>, whole: Map<Text, Int>) {
+  require is_table(part.values()), is_table(whole.values())
+  claim from_map(part).is_within(from_map(whole))
+    == (part.keys() == whole.keys()
+      and every at, count in whole.values() { part.values()[at] <= count })
+}
+
+pub proof fn what_is_sum_of_means(a: Map<Text, Int>, b: Map<Text, Int>, whole: Map<Text, Int>) {
+  require is_table(a.values()), is_table(b.values())
+  require is_table(whole.values())
+  claim from_map(whole).is_sum_of([from_map(a), from_map(b)])
+    == (a.keys() == whole.keys()
+      and b.keys() == whole.keys()
+      and every at, count in whole.values() { a.values()[at] + b.values()[at] == count })
 }
 
 // Generic code is proved for the types that it's called with, so this calls each draw with Text.

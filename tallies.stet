@@ -259,7 +259,7 @@ fn units_left(total: Int, taken: Int) -> Int {
 
 // Whether this table has the same categories as `whole`, in the same order, and no more of any.
 pub spec fn Tally.is_within(self, whole: Tally<Category>) -> Bool {
-  identical(@names, whole.names) and fits_in(@counts, whole.counts)
+  @categories() == whole.categories() and fits_in(@counts, whole.counts)
 }
 
 // Whether there's a table of each size, and each is within this one.
