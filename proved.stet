@@ -10,6 +10,21 @@ pub fn look_up(counts: Map<Text, Int>, word: Text) -> Int? {
   from_map(counts).get(word)
 }
 
+pub proof fn a_map_comes_back_as_it_went_in(counts: Map<Text, Int>) {
+  require is_table(counts.values())
+  claim from_map(counts).to_map().entry_list() == counts.entry_list()
+}
+
+pub proof fn every_way_to_read_a_word_agrees(words: Tally<Text>, word: Text) {
+  claim words.to_map().get(word) == words.get(word)
+  claim words.categories().has(word) == (words.get(word) is not none)
+}
+
+pub proof fn parts_add_back_for_each_word(parts: [Tally<Text>], whole: Tally<Text>, word: Text) {
+  require whole.is_sum_of(parts)
+  claim parts.sum(part => part.get(word) else 0) == (whole.get(word) else 0)
+}
+
 pub proof fn a_draw_never_has_more_of_a_word(part: Tally<Text>, whole: Tally<Text>, word: Text) {
   require part.is_within(whole)
   claim if whole.get(word) is some(held) {

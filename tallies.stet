@@ -59,7 +59,9 @@ pub Refusal is Shown {
 pub fn from_map<Category: Key + Copy + Owned>(take counts: Map<Category, Int>) -> Tally<Category>
     fails Refusal {
   claim succeeds == is_table(counts.values())
-  claim if succeeds { result.counts == counts.values() }
+  claim if succeeds {
+    result.categories() == counts.keys() and result.counts == counts.values()
+  }
 
   values = counts.values()
   total = checked_total(values)
@@ -70,7 +72,9 @@ pub fn from_map<Category: Key + Copy + Owned>(take counts: Map<Category, Int>) -
 // Makes a table whose categories are the list's positions: 0, 1, 2 and so on.
 pub fn from_counts(counts: [Int]) -> Tally<Int> fails Refusal {
   claim succeeds == is_table(counts)
-  claim if succeeds { result.counts == counts }
+  claim if succeeds {
+    result.categories() == range_list(0, counts.size) and result.counts == counts
+  }
 
   total = checked_total(counts)
   var names = Map<Int, Int>()
@@ -91,7 +95,12 @@ fn checked_total(counts: [Int]) -> Int fails Refusal {
 }
 
 // Returns the categories in their order, including those that hold nothing.
-pub fn Tally.categories(self) -> List<Category> { @names.keys() }
+pub fn Tally.categories(self) -> List<Category> {
+  claim result.size == @counts.size
+  claim every at, category in result { @get(category) == @counts[at] }
+
+  @names.keys()
+}
 
 // Returns how many units a category holds, or none if the table has no such category.
 pub fn Tally.get(self, category: read Category) -> Int? {
@@ -100,6 +109,8 @@ pub fn Tally.get(self, category: read Category) -> Int? {
 
 // Returns every category with its count, in their order.
 pub fn Tally.to_map(take self) -> Map<Category, Int> {
+  claim result.keys() == @categories() and result.values() == @counts
+
   // The names are only copied if some table still needs them.
   Tally { names, counts, .. } = take self
   var named = names.into_owned()
