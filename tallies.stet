@@ -125,6 +125,7 @@ fn count_at(counts: [Int], at: Int) -> Int { counts.get(at) else panic("every na
 // Picks exactly `size` units without putting any back. Every set of that many is equally likely.
 pub fn Tally.subsample(self, size: Int, edit rng: Rng) -> Tally<Category> fails Refusal {
   claim succeeds == (0 <= size <= @total)
+  claim if fails { identical(rng, old rng) }
   claim if succeeds { result.total == size and result.is_within(self) }
 
   @check_size(size)
@@ -136,6 +137,7 @@ pub fn Tally.subsample(self, size: Int, edit rng: Rng) -> Tally<Category> fails 
 pub fn Tally.ladder(self, sizes: [Int], edit rng: Rng) -> List<Tally<Category>> fails Refusal {
   claim succeeds
     == every at, size in sizes { 0 <= size <= @total and (at == 0 or size <= sizes[at - 1]) }
+  claim if fails { identical(rng, old rng) }
   claim if succeeds { @are_subsamples(result, sizes) }
   claim if succeeds {
     every at in 1..result.size { result[at].is_within(result[at - 1]) }
@@ -164,6 +166,7 @@ pub fn Tally.ladder(self, sizes: [Int], edit rng: Rng) -> List<Tally<Category>> 
 // deal is equally likely.
 pub fn Tally.split(self, sizes: [Int], edit rng: Rng) -> List<Tally<Category>> fails Refusal {
   claim succeeds == (is_table(sizes) and sizes.sum() == @total)
+  claim if fails { identical(rng, old rng) }
   claim if succeeds { @are_subsamples(result, sizes) and @is_sum_of(result) }
 
   for size in sizes { @check_size(size) }
@@ -175,9 +178,10 @@ pub fn Tally.split(self, sizes: [Int], edit rng: Rng) -> List<Tally<Category>> f
 // get one unit more.
 pub fn Tally.split_evenly(self, parts: Int, edit rng: Rng) -> List<Tally<Category>> fails Refusal {
   claim succeeds == (parts >= 1)
+  claim if fails { identical(rng, old rng) }
   claim if succeeds { result.size == parts and @is_sum_of(result) }
   claim if succeeds {
-    every part in result { @total / parts <= part.total <= @total / parts + 1 }
+    every at, part in result { part.total == @total / parts + Int(at < @total % parts) }
   }
 
   if parts < 1 { fail :no_parts }
@@ -187,6 +191,7 @@ pub fn Tally.split_evenly(self, parts: Int, edit rng: Rng) -> List<Tally<Categor
 // Keeps each unit with this probability, whatever happens to the others, so the total varies.
 pub fn Tally.thin(self, probability: F64, edit rng: Rng) -> Tally<Category> fails Refusal {
   claim succeeds == (0.0 <= probability <= 1.0)
+  claim if fails { identical(rng, old rng) }
   claim if succeeds { result.is_within(self) }
   claim if succeeds and probability == 0.0 { result.total == 0 }
   claim if succeeds and probability == 1.0 { result.total == @total }
@@ -205,6 +210,7 @@ pub fn Tally.split_by_weights(self, weights: [F64], edit rng: Rng) -> List<Tally
   claim succeeds
     == ((every weight in weights { weight.is_finite() and weight >= 0.0 })
       and any weight in weights { weight > 0.0 })
+  claim if fails { identical(rng, old rng) }
   claim if succeeds { result.size == weights.size and @is_sum_of(result) }
 
   if weights.find_where(weight => not weight.is_finite() or weight < 0.0) is some(at) {

@@ -39,3 +39,18 @@ expect from_counts([]).total == 0
 expect from_counts([Int.max_value() - 1, 1]).total == Int.max_value()
 expect from_counts([Int.max_value(), 1]) fails :total_too_large
 expect from_counts([3, -1]) fails :negative_count(1)
+
+test "a refusal says what was wrong" {
+  (refusal, message) = each(
+    (Refusal.negative_count(2), "the count at position 2 is negative"),
+    (Refusal.total_too_large, "the counts add up to more than 9223372036854775807"),
+    (Refusal.size_out_of_range(6, 5), "can't draw 6 units from a table that holds 5"),
+    (Refusal.rung_too_large(1), "the rung at position 1 is larger than the one above it"),
+    (Refusal.wrong_sum_of_sizes(10), "the sizes of the parts have to add up to 10"),
+    (Refusal.no_parts, "a split needs at least one part that can take units"),
+    (Refusal.bad_probability, "a probability has to be a number from 0 to 1"),
+    (Refusal.bad_weight(0), "the weight at position 0 is negative or isn't finite"),
+  )
+
+  expect "{refusal}" == message
+}

@@ -7,7 +7,7 @@ import ./binomial
 pub fn even(units: Int, parts: Int) -> List<Int> {
   proved require units >= 0, parts >= 1
   claim result.size == parts and result.sum() == units
-  claim every size in result { units / parts <= size <= units / parts + 1 }
+  claim every at, size in result { size == units / parts + Int(at < units % parts) }
 
   List.filled_by(parts, at => units / parts + Int(at < units % parts))
 }

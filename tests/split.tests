@@ -41,6 +41,11 @@ test "the first of the even parts get the units that are left over" {
   expect whole.split_evenly(1, edit rng).map(part => part.to_map()) == [whole.to_map()]
 }
 
+test "a table with no units can be split into no parts" {
+  var rng = random.new(1)
+  expect tallies.from_counts(List.filled(each(0, 3), 0)).split([], edit rng).is_empty()
+}
+
 test "a split that would lose or invent units is refused" {
   var rng = random.new(1)
   whole = tallies.from_counts([6, 4])
