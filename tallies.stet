@@ -212,6 +212,9 @@ pub fn Tally.split_by_weights(self, weights: [F64], edit rng: Rng) -> List<Tally
       and any weight in weights { weight > 0.0 })
   claim if fails { identical(rng, old rng) }
   claim if succeeds { result.size == weights.size and @is_sum_of(result) }
+  claim if succeeds {
+    every at, part in result { weights[at] > 0.0 or part.total == 0 }
+  }
 
   if weights.find_where(weight => not weight.is_finite() or weight < 0.0) is some(at) {
     fail :bad_weight(at)
