@@ -79,5 +79,3 @@ These hold for every table and every seed, whenever a call returns. The proofs a
 - That `to_map()` and `categories()` copy a table faithfully, and that a weight of 0 gives an empty part.
 
 Four assumptions about floats, in sampling/binomial.stet and sampling/part_sizes.stet, are checked at run time, and would panic if they were wrong. Nothing limits the number of parts or rungs, so too many can use up the memory.
-
-After changing tallies.stet, run slow/release_a_user.sh, which checks that a program that uses the package can still be released.

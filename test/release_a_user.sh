@@ -1,6 +1,7 @@
 #!/bin/sh
 # Adds the package to a new project, and releases a program that makes every kind of draw. A user's
 # release proves the guards of generic code again for its own types, and can fail where ours passes.
+# The program has claims too, which have to be proved from what the package makes public.
 set -e
 
 package=$(cd "$(dirname "$0")/.." && pwd)
@@ -28,11 +29,39 @@ fn draw<Category: Key + Copy + Owned>(tally: Tally<Category>, edit rng: Rng) {
   Console.print("{tally.categories().filter_map(category => tally.get(category))}")
 }
 
+fn hold_out(genes: Tally<Gene>, edit rng: Rng) -> List<Tally<Gene>> {
+  claim succeeds and result.size == 2 and genes.is_sum_of(result)
+
+  genes.split_by_weights([8.0, 2.0], edit rng)
+}
+
+fn poll(votes: Map<Text, Int>, size: Int, edit rng: Rng) -> Map<Text, Int> {
+  claim if succeeds { result.keys() == votes.keys() and result.values().sum() == size }
+
+  tallies.from_map(votes).subsample(size, edit rng).to_map()
+}
+
+fn votes_of(yes: u8, no: u8) -> Map<Text, Int> {
+  var votes = Map<Text, Int>()
+  votes["yes"] = yes
+  votes["no"] = no
+  votes
+}
+
+pub proof fn tables_that_were_made_separately_can_be_compared() {
+  spec whole = tallies.from_map(votes_of(9, 7))
+  spec (a, b) = (tallies.from_map(votes_of(4, 3)), tallies.from_map(votes_of(5, 4)))
+
+  claim a.is_within(whole) and whole.is_sum_of([a, b])
+  claim not whole.is_within(a) and not whole.is_sum_of([a, a])
+}
+
 fn main() {
   var rng = random.new(1)
+  genes = tallies.from_map(Map.of_pairs([(Gene { name: "TP53" }, 50)]))
   draw(tallies.from_counts([4, 0, 9]), edit rng)
-  draw(tallies.from_map(Map<Text, Int>.of_pairs([("yes", 9), ("no", 7)])), edit rng)
-  draw(tallies.from_map(Map.of_pairs([(Gene { name: "TP53" }, 50)])), edit rng)
+  draw(tallies.from_map(poll(votes_of(9, 7), 10, edit rng)), edit rng)
+  draw(hold_out(genes, edit rng)[0], edit rng)
 }
 END
 
