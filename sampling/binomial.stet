@@ -32,12 +32,9 @@ fn by_rejection(trials: Trials, edit rng: Rng) -> Int {
 fn Trials.peak(self) -> Peak {
   (whole, fraction) = @mean()
   carry = Int(fraction + @chance >= 1.0)
-  mode = whole + carry
-  if mode < 0 or mode > @units { panic("the likeliest count is a possible one") }
-
   Peak {
     lowest: 0,
-    mode: Int(mode),
+    mode: whole + carry,
     highest: @units,
     mean_past_mode: fraction - F64(carry),
     variance: F64(@units) * @chance * (1.0 - @chance),
@@ -46,18 +43,27 @@ fn Trials.peak(self) -> Peak {
 
 // Returns the whole part of the mean, and its fraction. A product of floats could be off by
 // hundreds of units, so the chance is taken as what it exactly is, an integer over a power of two.
-fn Trials.mean(self) -> (i128, F64) {
+fn Trials.mean(self) -> (Int, F64) {
+  // This leaves room for the mode, which may be one more.
+  claim if @units == 0 { result.0 == 0 and result.1 == 0.0 } else { 0 <= result.0 < @units }
+
   rough = F64(@units) * @chance
   if rough < 0.5 { return (0, rough) }  // Here the power of two might not fit in an i128.
 
-  (mantissa, exponent) = @chance.frexp()
-  numerator = mantissa.ldexp(53).to_int() else panic("a mantissa has 53 bits")
-  shift = 53 - exponent
-  if shift < 53 or shift > 117 { panic("the chance is between 2^-65 and 1/2") }
-
-  denominator = i128(1) << shift
+  (numerator, denominator) = as_fraction(@chance)
   product = i128(@units) * numerator
-  (product / denominator, F64(product % denominator) / F64(denominator))
+  (Int(product / denominator), F64(product % denominator) / F64(denominator))
+}
+
+// Returns a numerator and a denominator. A chance under 5e-20 gives any table a mean under 0.5.
+fn as_fraction(chance: F64) -> (Int, i128) {
+  proved require 5e-20 <= chance <= 0.5
+  claim 0 <= result.0 < result.1
+
+  (mantissa, exponent) = chance.frexp()
+  prove 0.5 <= mantissa < 1.0
+  prove -64 <= exponent <= 0
+  (mantissa.ldexp(53).to_int() else never, i128(1) << (53 - exponent))
 }
 
 // Returns the logarithm of the chance of `count` divided by the mode's.
