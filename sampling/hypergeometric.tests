@@ -1,6 +1,7 @@
 import ../tests/inputs { Amount }
 import ./fairness { follows, follows_bell, ln_choose, weights_from }
 import ./outline { flaws }
+import ./urns
 
 const most = Int.max_value()
 
@@ -62,5 +63,14 @@ test "a height is the ratio of two exact chances" {
   mode = likeliest(left, right, size)
   for count, weight in exact_weights(left, right, size) {
     expect (mode.ln_height(count).exp() - weight).abs() <= 1e-10 * weight + F64.smallest_normal()
+  }
+}
+
+test "a height is exact in a wide peak too" (a: Amount, b: Amount, c: Amount) {
+  for urn in urns.generated(a, b, c) {
+    mode = likeliest(urn.left, urn.right, urn.size)
+    for (count, height) in urn.heights() {
+      expect (mode.ln_height(count) - height.ln()).abs() <= 1e-10
+    }
   }
 }

@@ -10,11 +10,11 @@ import ./rejection
 import ./squeeze { Shape }
 
 // Up to this mean, rounding moves a proposal by far less than `doubt`.
-const largest_mean = 1e10
+pub const largest_mean = 1e10
 const doubt = 1e-4
 
 // Below this variance, squeeze.stet is unsure so often that it's quicker to list the heights.
-const narrow_variance = 2.0
+pub const narrow_variance = 2.0
 
 // Floats of this size have no fraction, so adding it rounds a number, and leaves that in the sum's
 // low bits. Past 2^51 it gives some other huge count, which is just as sure to be discarded.

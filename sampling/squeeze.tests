@@ -2,38 +2,19 @@
 // count is checked against its exact chance, at the worst level of every band.
 
 import ../tests/inputs { Amount }
-import ./hypergeometric { few_units }
+import ./urns { Urn, least }
 
-const least = few_units + 1
+fn shape_of(urn: Urn) -> Shape {
+  Shape.of(F64(urn.left), F64(urn.right), F64(urn.size), F64(urn.left + urn.right - urn.size))
+}
 
-// Returns the counts for which some verdict is wrong. It walks out from the mode until no level is
-// low enough to keep a count, and checks about five counts in each standard deviation.
+// Returns the counts for which some verdict is wrong.
 fn misjudged(left: Int, right: Int, size: Int) -> List<Int> {
-  shape = Shape.of(F64(left), F64(right), F64(size), F64(left + right - size))
-  mode = Int((i128(size) + 1) * (i128(left) + 1) / (i128(left) + right + 2))
-  stride = (shape.variance.sqrt() / 5.0).to_int_clamped(low: 1)
-
-  var wrong = List<Int>()
-  for step in [-1, 1] {
-    var count = mode, height = 1.0
-    while height >= 1e-33 {
-      if (count - mode) % stride == 0 and not is_judged_well(shape, F64(count), height.sqrt()) {
-        wrong.push(count)
-      }
-
-      (picked_right, unpicked_left) = (F64(size - count), F64(left - count))
-      unpicked_right = F64(right - (size - count))
-      height *= if step == 1 {
-        picked_right * unpicked_left / ((F64(count) + 1.0) * (unpicked_right + 1.0))
-      } else {
-        F64(count) * unpicked_right / ((picked_right + 1.0) * (unpicked_left + 1.0))
-      }
-
-      count += step
-    }
-  }
-
-  wrong
+  urn = Urn { left, right, size }
+  shape = shape_of(urn)
+  urn.heights().filter_map(((count, height)) => {
+    if is_judged_well(shape, F64(count), height.sqrt()) { none } else { some(count) }
+  })
 }
 
 // Whether every band agrees that the count is kept at the levels up to `highest`, and no others.
@@ -71,4 +52,8 @@ test "the verdicts hold for generated draws" (a: Amount, b: Amount, c: Amount) {
   left = least + a.up_to(1_000_000)
   right = least + b.up_to(Int.max_value() - left - least)
   expect misjudged(left, right, least + c.up_to(left + right - 2 * least)) == []
+}
+
+test "the verdicts hold up to the largest mean" (a: Amount, b: Amount, c: Amount) {
+  for urn in urns.generated(a, b, c) { expect misjudged(urn.left, urn.right, urn.size) == [] }
 }
