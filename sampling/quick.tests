@@ -1,4 +1,5 @@
 import ../tests/inputs { Amount }
+import ./urns { Urn }
 
 fn draws_plainly(left: Int, right: Int, size: Int, seed: u64, draws: Int) -> Bool {
   var rng = random.new(seed), again = random.new(seed)
@@ -37,4 +38,79 @@ test "a draw from a narrow peak is the plain one" {
   size = each(1000, 159_999_000)
   expect draws_plainly(rare, 160_000_000 - rare, size, 1, 20_000)
   expect draws_plainly(160_000_000 - rare, rare, size, 1, 20_000)
+}
+
+// Random tries hardly ever land where a shortcut could be wrong, so the tests below choose theirs.
+
+// Returns a generator that gives these two numbers first, by undoing xoshiro256**'s scrambling.
+fn rigged(first: u64, second: u64) -> Rng {
+  (b, next_b) = (unscrambled(first), unscrambled(second))
+  Rng.from_stand_in((1, b, 1 ^ b ^ next_b, 1)) else panic("the state isn't all zeros")
+}
+
+// The factors are the inverses of 9 and 5.
+fn unscrambled(bits: u64) -> u64 {
+  (bits *% 0x8e38_e38e_38e3_8e39).rotate_right(7) *% 0xcccc_cccc_cccc_cccd
+}
+
+test "a rigged generator gives the numbers that were chosen" (first: u64, second: u64) {
+  var rng = rigged(first, second)
+  expect rng.next() == first and rng.next() == second
+}
+
+fn bits_for(fraction: F64) -> u64 {
+  u64(fraction.ldexp(53).to_int_clamped(0, (1 << 53) - 1)) << 11
+}
+
+// Whether the draw is the plain one, if its first try is made from these numbers.
+fn starts_plainly(urn: Urn, level_bits: u64, across_bits: u64) -> Bool {
+  var rng = rigged(level_bits, across_bits), again = copy rng
+  Urn { left, right, size } = urn
+  draw(left, right, size, edit rng) == hypergeometric.draw(left, right, size, edit again)
+    and rng.next() == again.next()
+}
+
+// The same, if its first try is at this level and this distance from the mean.
+fn tries_plainly(urn: Urn, level: F64, distance: F64) -> Bool {
+  across = 0.5 + distance * level / rejection.hat_width(urn.variance())
+  starts_plainly(urn, bits_for(1.0 - level), bits_for(across))
+}
+
+test "a try that's nearly halfway between two counts is the plain one" (
+  a: Amount,
+  b: Amount,
+  c: Amount,
+) {
+  for urn in urns.generated(a, b, c) {
+    for (count, height) in urn.heights() {
+      for gap in [-2e-4, -1e-4, -1e-5, -1e-6, -1e-9, 1e-9, 1e-6, 1e-5, 1e-4, 2e-4] {
+        expect tries_plainly(urn, height.sqrt() / 2.0, urn.distance(count) + 0.5 + gap)
+      }
+    }
+  }
+}
+
+test "a try that's only just kept or discarded is the plain one" (a: Amount, b: Amount, c: Amount) {
+  for urn in urns.generated(a, b, c) {
+    for (count, height) in urn.heights() {
+      for factor in [0.99, 1.0 - 1e-9, 1.0 + 1e-9, 1.01] {
+        for off_center in [-0.499, 0.499] {
+          expect tries_plainly(urn, height.sqrt() * factor, urn.distance(count) + off_center)
+        }
+      }
+    }
+  }
+}
+
+test "a try from the lowest or the highest numbers is the plain one" (
+  a: Amount,
+  b: Amount,
+  c: Amount,
+) {
+  extremes: [u64; 5] = [0, (1 << 63) - 1, 1 << 63, (1 << 63) + (1 << 11), u64.max_value()]
+  for urn in urns.generated(a, b, c) {
+    for level_bits in extremes {
+      for across_bits in extremes { expect starts_plainly(urn, level_bits, across_bits) }
+    }
+  }
 }
