@@ -114,3 +114,14 @@ test "a try from the lowest or the highest numbers is the plain one" (
     }
   }
 }
+
+// Each of these counts was discarded at the very bottom of a band, where it has to be kept.
+test "rounding a large mean changes no verdict" {
+  (left, right, size, count, edge) = each(
+    (49_157_000_000, 315_909_000_000, 72_080_000_000, 9_705_574_082, 179.0 / 512.0),
+    (159_703_000_000, 1_337_741_000_000, 93_490_000_000, 9_970_636_472, 358.0 / 512.0),
+  )
+
+  urn = Urn { left, right, size }
+  expect tries_plainly(urn, edge + 1e-15, urn.distance(count))
+}

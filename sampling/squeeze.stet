@@ -16,15 +16,27 @@ const band_bits = 9
 const band_count = 1 << band_bits
 
 // The formula's terms at one depth.
-data Edge { depth: F64, tilt: F64, least_leftover: F64 }
+data Edge { least_depth: F64, most_depth: F64, tilt: F64, least_leftover: F64 }
 
 const most_leftover = 0.7
 
+// Rounding may move a mean of ten billion by 2e-5, and the formula by twice that times `distance`,
+// which in a wide peak is more than the limits allow. But it's under 0.0004 plus this share of
+// distance^2, so the depth is given that much slack.
+const depth_slack = 1e-6
+
+fn Edge.at(level: F64) -> Edge {
+  depth = -4.0 * level.ln()
+  Edge {
+    least_depth: depth * (1.0 - depth_slack),
+    most_depth: depth * (1.0 + depth_slack),
+    tilt: 1.0 - depth / 3.0,
+    least_leftover: -0.27 - depth * depth / 9.0,
+  }
+}
+
 // A band's top is at its own index, and its bottom at the next.
-const edges: List<Edge> = List.filled_by(band_count + 1, band => {
-  depth = -4.0 * top_level(band).ln()
-  Edge { depth, tilt: 1.0 - depth / 3.0, least_leftover: -0.27 - depth * depth / 9.0 }
-})
+const edges: List<Edge> = List.filled_by(band_count + 1, band => Edge.at(top_level(band)))
 
 // For each band, how many of the lowest random numbers, and of the highest, propose a hopeless
 // count.
@@ -65,13 +77,19 @@ pub inline fn Shape.of(left: F64, right: F64, picked: F64, unpicked: F64) -> Sha
 
 // Whether a possible count is certain to be kept at this level.
 pub inline fn Shape.surely_keeps(self, count: F64, level_bits: u64) -> Bool {
-  top = edges[band_of(level_bits)]
-  @bell(count, top) < @variance * top.depth + top.least_leftover
+  @keeps_at(count, edges[band_of(level_bits)])
 }
 
 pub inline fn Shape.surely_discards(self, count: F64, level_bits: u64) -> Bool {
-  bottom = edges[band_of(level_bits) + 1]
-  @bell(count, bottom) > @variance * bottom.depth + most_leftover
+  @discards_at(count, edges[band_of(level_bits) + 1])
+}
+
+inline fn Shape.keeps_at(self, count: F64, edge: Edge) -> Bool {
+  @bell(count, edge) < @variance * edge.least_depth + edge.least_leftover
+}
+
+inline fn Shape.discards_at(self, count: F64, edge: Edge) -> Bool {
+  @bell(count, edge) > @variance * edge.most_depth + most_leftover
 }
 
 inline fn Shape.bell(self, count: F64, edge: Edge) -> F64 {

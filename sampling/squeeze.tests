@@ -2,6 +2,7 @@
 // count is checked against its exact chance, at the worst level of every band.
 
 import ../tests/inputs { Amount }
+import ./quick { largest_mean }
 import ./urns { Urn, least }
 
 fn shape_of(urn: Urn) -> Shape {
@@ -56,4 +57,30 @@ test "the verdicts hold for generated draws" (a: Amount, b: Amount, c: Amount) {
 
 test "the verdicts hold up to the largest mean" (a: Amount, b: Amount, c: Amount) {
   for urn in urns.generated(a, b, c) { expect misjudged(urn.left, urn.right, urn.size) == [] }
+}
+
+// In a wide peak, hardly any count is close enough to a band's edge to show a limit that's wrong.
+// So this puts an edge at each count's own level, and returns the counts that get a verdict there.
+fn past_the_limits(urn: Urn) -> List<Int> {
+  shape = shape_of(urn)
+  urn.heights().filter_map(((count, height)) => {
+    edge = Edge.at(height.sqrt())
+    has_verdict = shape.keeps_at(F64(count), edge) or shape.discards_at(F64(count), edge)
+    if has_verdict { some(count) } else { none }
+  })
+}
+
+test "the limits hold at every level, up to the largest mean" (a: Amount, b: Amount, c: Amount) {
+  for urn in urns.generated(a, b, c) { expect past_the_limits(urn) == [] }
+}
+
+// Each share is from a half down to 1 in 30,000, so these run from no skew to Poisson's.
+test "the limits hold for each skew, at each magnitude of mean" {
+  (per_left, per_pick) = (each(2, 3, 10, 30_000), each(2, 7, 30_000))
+  var mean = largest_mean.to_int_clamped() - 1
+  while mean >= least {
+    (left, total) = (mean * per_pick + 1, mean * per_pick * per_left)
+    expect past_the_limits(Urn { left, right: total - left, size: mean * per_left }) == []
+    mean = mean * 2 / 3
+  }
 }
