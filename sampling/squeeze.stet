@@ -6,8 +6,21 @@
 //     distance * (distance + skew * (1 - depth / 3)) - variance * depth
 //
 // is nearly 0, where `distance` is the count less the mean. That's a bell curve with the first of
-// Cornish and Fisher's corrections. Whatever the variance, what's left over has always been between
-// -(1/4 + depth^2 / 9) and 5/8. Those limits were measured, and squeeze.tests checks the verdicts.
+// Cornish and Fisher's corrections. What's left over is between -(1/4 + depth^2 / 9) and 5/8.
+//
+// For a wide peak, that follows from Stirling's series. Let x be the product of the two sides'
+// shares of the units, y that of the picked and unpicked shares, and m the mode's distance. Then
+// skew^2 is (1 - 4x)(1 - 4y), and as the variance grows, what's left over tends to
+//
+//     m * (m + skew)
+//       + depth * ((1 - 2x)(1 - 2y) / 2 - skew^2 / 3 - xy)
+//       + depth^2 * (skew^2 / 9 - (1 - 3x)(1 - 3y) / 6)
+//
+// Since m is within 1/2 of -skew / 2, the first line is from -skew^2 / 4 to (1 - skew^2) / 4. With
+// either of those the sum is linear in x and in y, so its extremes are where each is 0 or 1/4. None
+// of them is under -(1/4 + depth^2 / 18) or over 5/8.
+//
+// For a narrow peak the limits were measured. squeeze.tests checks them, and this formula too.
 
 import ./rejection { width_per_deviation }
 

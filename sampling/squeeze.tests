@@ -84,3 +84,47 @@ test "the limits hold for each skew, at each magnitude of mean" {
     mean = mean * 2 / 3
   }
 }
+
+test "the limits hold for every draw from up to 120 units" {
+  for total in 2 * least..=120 {
+    for left in least..=total - least {
+      for size in least..=total - least {
+        expect past_the_limits(Urn { left, right: total - left, size }) == []
+      }
+    }
+  }
+}
+
+// The limits are tightest where the mode is about to move, so the mean rises in small steps.
+test "the limits hold for narrow peaks among many units" {
+  (left, total) = (each(least, 40, 100, 1000, 1_000_000), 1_000_000_000_000)
+  for hundredths in 1..=min(50 * left, 4000) {
+    size = total / left * hundredths / 100
+    expect past_the_limits(Urn { left, right: total - left, size }) == []
+  }
+}
+
+test "what's left over in a wide peak is what Stirling's series says" (
+  a: Amount,
+  b: Amount,
+  c: Amount,
+) {
+  for urn in urns.generated(a, b, c).filter(urn => urn.variance() >= 1000.0) {
+    (total, skew) = (F64(urn.left + urn.right), shape_of(urn).skew)
+    x = F64(urn.left) * F64(urn.right) / (total * total)
+    y = F64(urn.size) * (total - F64(urn.size)) / (total * total)
+    m = urn.distance(urn.mode())
+    for (count, height) in urn.heights() {
+      (distance, depth) = (urn.distance(count), -2.0 * height.ln())
+      leftover = distance * (distance + skew * (1.0 - depth / 3.0)) - urn.variance() * depth
+      series = m * (m + skew)
+        + depth * ((1.0 - 2.0 * x) * (1.0 - 2.0 * y) / 2.0 - skew * skew / 3.0 - x * y)
+        + depth * depth * (skew * skew / 9.0 - (1.0 - 3.0 * x) * (1.0 - 3.0 * y) / 6.0)
+
+      // These allow for the series' next term, and for eight roundings in each step to `height`.
+      next_term = (1.0 + depth).pow(2.5) / (20.0 * urn.variance().sqrt())
+      rounding = 8.0 * F64.epsilon() * (distance.abs() + 1.0) * urn.variance()
+      expect (leftover - series).abs() <= next_term + rounding
+    }
+  }
+}

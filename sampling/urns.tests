@@ -48,12 +48,14 @@ pub fn Urn.heights(self) -> List<(Int, F64)> {
     while height >= 1e-33 {
       if (count - mode) % stride == 0 { heights.push((count, height)) }
 
-      (picked_right, unpicked_left) = (F64(@size - count), F64(@left - count))
-      unpicked_right = F64(@right - (@size - count))
+      (picked_right, unpicked_left) = (@size - count, @left - count)
+      unpicked_right = @right - picked_right
+
+      // Each 1 is added before rounding. Past 2^53 a float would drop it, and that error builds up.
       height *= if step == 1 {
-        picked_right * unpicked_left / ((F64(count) + 1.0) * (unpicked_right + 1.0))
+        F64(picked_right) * F64(unpicked_left) / (F64(count + 1) * F64(unpicked_right + 1))
       } else {
-        F64(count) * unpicked_right / ((picked_right + 1.0) * (unpicked_left + 1.0))
+        F64(count) * F64(unpicked_right) / (F64(picked_right + 1) * F64(unpicked_left + 1))
       }
 
       count += step
