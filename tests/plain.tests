@@ -1,8 +1,11 @@
 // The plain way to make each draw. Tuned code has to give the same counts from the same generator,
 // and leave it in the same state, so that a user's seed goes on drawing what it always has.
+//
+// Every choice that decides a draw is repeated here, so that changing it in the package fails a
+// test. Only the logarithms are shared. Those have one right answer, which their own tests check.
 
 import random { Rng }
-import ../sampling/hypergeometric
+import ../sampling/logarithms { factorial_bend, ln_ratio }
 
 pub fn subsample(counts: [Int], size: Int, edit rng: Rng) -> List<Int> {
   if size == 0 { return List.filled(counts.size, 0) }
@@ -10,7 +13,7 @@ pub fn subsample(counts: [Int], size: Int, edit rng: Rng) -> List<Int> {
 
   left = counts[..counts.size / 2]
   right = counts[counts.size / 2..]
-  on_left = hypergeometric.draw(left.sum(), right.sum(), size, edit rng)
+  on_left = hypergeometric(left.sum(), right.sum(), size, edit rng)
   subsample(left, on_left, edit rng) + subsample(right, size - on_left, edit rng)
 }
 
@@ -33,4 +36,130 @@ pub fn split(counts: [Int], sizes: [Int], edit rng: Rng) -> List<List<Int>> {
   }
 
   parts
+}
+
+pub fn split_evenly(counts: [Int], parts: Int, edit rng: Rng) -> List<List<Int>> {
+  var sizes = List.filled(parts, counts.sum() / parts)
+  for at in 0..counts.sum() % parts { sizes[at] += 1 }
+  split(counts, sizes, edit rng)
+}
+
+pub fn thin(counts: [Int], probability: F64, edit rng: Rng) -> List<Int> {
+  size = binomial(counts.sum(), probability, edit rng)
+  subsample(counts, size, edit rng)
+}
+
+pub fn split_by_weights(counts: [Int], weights: [F64], edit rng: Rng) -> List<List<Int>> {
+  heaviest = weights.max_by(weight => weight) else panic("there's a weight")
+  sizes = sizes_by_weights(counts.sum(), weights.map(weight => weight / heaviest), edit rng)
+  split(counts, sizes, edit rng)
+}
+
+fn sizes_by_weights(units: Int, weights: [F64], edit rng: Rng) -> List<Int> {
+  if units == 0 { return List.filled(weights.size, 0) }
+  if weights.size == 1 { return [units] }
+
+  left = weights[..weights.size / 2]
+  right = weights[weights.size / 2..]
+  total = left.sum() + right.sum()
+  on_left = if left.sum() <= right.sum() {
+    binomial(units, left.sum() / total, edit rng)
+  } else {
+    units - binomial(units, right.sum() / total, edit rng)
+  }
+
+  sizes_by_weights(on_left, left, edit rng) + sizes_by_weights(units - on_left, right, edit rng)
+}
+
+fn binomial(units: Int, chance: F64, edit rng: Rng) -> Int {
+  if chance == 0.0 { return 0 }
+  if chance > 0.5 { return units - binomial(units, 1.0 - chance, edit rng) }
+
+  (whole, fraction) = exact_product(units, chance)
+  mode = whole + Int(fraction + chance >= 1.0)
+  mean_past_mode = fraction - F64(mode - whole)
+  slope = ln_ratio(
+    (F64(units - mode) + 1.0) * chance,
+    (F64(mode) + 1.0) * (1.0 - chance),
+    mean_past_mode + 2.0 * chance - 1.0,
+  )
+
+  variance = F64(units) * chance * (1.0 - chance)
+  by_rejection(0, mode, units, mean_past_mode, variance, edit rng, count => {
+    F64(count - mode) * slope
+      - factorial_bend(mode, count)
+      - factorial_bend(units - mode, units - count)
+  })
+}
+
+// Returns the whole part and the fraction.
+fn exact_product(units: Int, chance: F64) -> (Int, F64) {
+  if F64(units) * chance < 0.5 { return (0, F64(units) * chance) }
+
+  var numerator = chance, denominator = i128(1)
+  while numerator != numerator.floor() {
+    numerator *= 2.0
+    denominator *= 2
+  }
+
+  product = i128(units) * numerator.to_int_clamped()
+  (Int(product / denominator), F64(product % denominator) / F64(denominator))
+}
+
+fn hypergeometric(left: Int, right: Int, size: Int, edit rng: Rng) -> Int {
+  total = left + right
+  fewest = min(min(left, right), min(size, total - size))
+  if fewest > 24 { return large_hypergeometric(left, right, size, edit rng) }
+  if fewest == size { return hits(size, left, total, edit rng) }
+  if fewest == left { return hits(left, size, total, edit rng) }
+  if fewest == right { return size - hits(right, size, total, edit rng) }
+  left - hits(total - size, left, total, edit rng)
+}
+
+// Picks units one at a time, and returns how many were among the `marked` ones.
+fn hits(picks: Int, marked: Int, total: Int, edit rng: Rng) -> Int {
+  var found = 0
+  for picked in 0..picks {
+    if rng.below(total - picked) < marked - found { found += 1 }
+  }
+
+  found
+}
+
+fn large_hypergeometric(left: Int, right: Int, size: Int, edit rng: Rng) -> Int {
+  mode = Int((i128(size) + 1) * (i128(left) + 1) / (i128(left) + right + 2))
+  falling = i128(left - mode + 1) * (size - mode + 1)
+  rising = i128(mode + 1) * (right - size + mode + 1)
+  slope = ln_ratio(F64(falling), F64(rising), F64(falling - rising))
+
+  (total, unpicked) = (F64(left + right), F64(left + right - size))
+  mean_past_mode = F64(i128(left) * size - i128(left + right) * mode) / total
+  variance = F64(left) * F64(right) * F64(size) * unpicked / (total * total * (total - 1.0))
+  (lowest, highest) = (max(0, size - right), min(left, size))
+  by_rejection(lowest, mode, highest, mean_past_mode, variance, edit rng, count => {
+    F64(count - mode) * slope
+      - factorial_bend(mode, count)
+      - factorial_bend(size - mode, size - count)
+      - factorial_bend(left - mode, left - count)
+      - factorial_bend(right - size + mode, right - size + count)
+  })
+}
+
+// The ratio of uniforms, with every try settled by its count's height.
+fn by_rejection(
+  lowest: Int,
+  mode: Int,
+  highest: Int,
+  mean_past_mode: F64,
+  variance: F64,
+  edit rng: Rng,
+  ln_height: fn(Int) -> F64,
+) -> Int {
+  width = 1.7155277699214135 * (variance + 0.5).sqrt() + 0.8989161620588988
+  loop {
+    level = 1.0 - rng.float()
+    proposal = (mean_past_mode + 0.5 + width * (rng.float() - 0.5) / level).floor()
+    offset = proposal.to_int(lowest - mode, highest - mode) else continue
+    if 2.0 * level.ln() <= ln_height(mode + offset) { return mode + offset }
+  }
 }

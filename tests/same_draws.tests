@@ -3,7 +3,7 @@ import tallies { Tally }
 import ./inputs { Amount, Shift, table_of }
 import ./plain
 
-// Whether a subsample, a ladder and a split all come out as they do the plain way. The last draws
+// Whether every kind of draw comes out as it does the plain way. The last draws
 // are from a part and a rung, since a drawn table has to be as good as one that a user made.
 fn draws_plainly(whole: Tally<Int>, size: Int, seed: u64) -> Bool {
   var rng = random.new(seed), again = random.new(seed)
@@ -20,7 +20,39 @@ fn draws_plainly(whole: Tally<Int>, size: Int, seed: u64) -> Bool {
       drawn.subsample(drawn.total / 2, edit rng).counts
         == plain.subsample(drawn.counts, drawn.total / 2, edit again)
     })
-    and rng.next() == again.next()
+    and whole.split_evenly(3, edit rng).map(part => part.counts)
+      == plain.split_evenly(whole.counts, 3, edit again)
+    and rng.stand_in() == again.stand_in()
+    and thins_plainly(whole, F64(size) / F64(max(whole.total, 1)), seed)
+    and splits_plainly(whole, [F64(size), 1.0, F64(whole.total - size)], seed)
+}
+
+fn thins_plainly(whole: Tally<Int>, probability: F64, seed: u64) -> Bool {
+  var rng = random.new(seed), again = random.new(seed)
+  whole.thin(probability, edit rng).counts == plain.thin(whole.counts, probability, edit again)
+    and rng.stand_in() == again.stand_in()
+}
+
+fn splits_plainly(whole: Tally<Int>, weights: [F64], seed: u64) -> Bool {
+  var rng = random.new(seed), again = random.new(seed)
+  whole.split_by_weights(weights, edit rng).map(part => part.counts)
+      == plain.split_by_weights(whole.counts, weights, edit again)
+    and rng.stand_in() == again.stand_in()
+}
+
+test "any probability thins plainly" (amounts: List<Amount>, amount: Amount, seed: u64) {
+  chance = F64(amount.up_to(Int.max_value())) / F64(Int.max_value())
+  for probability in [0.0, 1e-300, chance, 0.5, 0.5.nextafter(1.0), 1.0 - chance, 1.0] {
+    expect thins_plainly(table_of(amounts), probability, seed)
+  }
+}
+
+test "any weights split plainly" (amounts: List<Amount>, numbers: List<Amount>, seed: u64) {
+  // With the small limit, many weights are 0 or tie.
+  for limit in [2, Int.max_value()] {
+    weights = numbers.map(number => F64(number.up_to(limit))) + [1.0]
+    expect splits_plainly(table_of(amounts), weights, seed)
+  }
 }
 
 test "a generated table draws plainly" (amounts: List<Amount>, amount: Amount, seed: u64) {
@@ -85,8 +117,8 @@ test "votes draw plainly" {
   }
 }
 
-// The plain way shares its hypergeometric draw with the package, so these numbers were taken from
-// the package as it was before it was tuned.
+// The package and the plain way could be changed together, so the numbers in the tests below were
+// taken from the package as it was before it was tuned.
 test "a seed draws what it did in the first release" {
   var rng = random.new(1), counts = List.filled_by(3000, rank => 4_000_000_000 / (rank + 1).pow(3))
   rng.shuffle(edit counts)
@@ -97,4 +129,39 @@ test "a seed draws what it did in the first release" {
   checksums = drawn.map(tally => List.filled_by(3000, at => at * tally.counts[at]).sum())
   expect checksums
     == [5210112679989, 651300826613, 651180280923, 65130278623, 2708949294837, 135511297]
+}
+
+type Call = subsample | ladder | split | split_evenly | thin | split_by_weights
+
+// Returns a digest of what a call draws from 1,000 tables of every magnitude, and of the state that
+// it leaves each generator in.
+fn digest_of(call: Call) -> u64 {
+  var digest: u64 = 0
+  for seed in 0..1000 {
+    var rng = random.new(seed)
+    whole = tallies.from_counts(List.filled_by(seed % 199, _ => Int(rng.next() >> (9 + seed % 55))))
+    (size, chance) = (whole.total >> rng.below(20), rng.float().ldexp(-rng.below(3) * 9))
+    drawn: List<Tally<Int>> = match call {
+      :subsample => [whole.subsample(size, edit rng)]
+      :ladder => whole.ladder([size, size / 7], edit rng)
+      :split => whole.split([whole.total - size, size], edit rng)
+      :split_evenly => whole.split_evenly(1 + seed % 4, edit rng)
+      :thin => [whole.thin(chance, edit rng)]
+      :split_by_weights => whole.split_by_weights([0.3, 0.0, chance, 0.3, 0.3], edit rng)
+    }
+
+    for count in drawn.flat_map(tally => tally.counts) { digest = digest *% 31 +% u64(count) }
+    digest ^= rng.next()
+  }
+
+  digest
+}
+
+test digest_of {
+  :subsample        => 0x5795_a467_bc9f_a9d0
+  :ladder           => 0x4c2a_bde5_d66d_968e
+  :split            => 0xebba_5a0d_4a6d_7608
+  :split_evenly     => 0x9e23_f13d_fde2_186a
+  :thin             => 0xdec8_b773_7073_06af
+  :split_by_weights => 0x157a_efd7_f51f_1e8c
 }
