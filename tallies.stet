@@ -8,6 +8,7 @@ import random { Rng }
 import ./sampling/binomial
 import ./sampling/blocks { fits_in }
 import ./sampling/part_sizes
+import ./sampling/quick { draws_made }
 import ./sampling/subtotals
 
 // A table of counts. It never changes once it's made.
@@ -126,6 +127,7 @@ fn count_at(counts: [Int], at: Int) -> Int { counts.get(at) else panic("every na
 pub fn Tally.subsample(self, size: Int, edit rng: Rng) -> Tally<Category> fails Refusal {
   claim succeeds == (0 <= size <= @total)
   claim if fails { identical(rng, old rng) }
+  claim draws_made() <= 2 * @counts.size
   claim if succeeds { result.total == size and result.is_within(self) }
 
   @check_size(size)
@@ -138,6 +140,7 @@ pub fn Tally.ladder(self, sizes: [Int], edit rng: Rng) -> List<Tally<Category>> 
   claim succeeds
     == every at, size in sizes { 0 <= size <= @total and (at == 0 or size <= sizes[at - 1]) }
   claim if fails { identical(rng, old rng) }
+  claim draws_made() <= 2 * @counts.size * sizes.size
   claim if succeeds { @are_subsamples(result, sizes) }
   claim if succeeds {
     every at in 1..result.size { result[at].is_within(result[at - 1]) }
@@ -150,6 +153,8 @@ pub fn Tally.ladder(self, sizes: [Int], edit rng: Rng) -> List<Tally<Category>> 
 
   var rungs = List<Tally<Category>>()
   for size in sizes {
+    invariant draws_made() <= 2 * @counts.size * rungs.size
+
     rung = if rungs.last() is some(above) {
       above.pick(size, edit rng)
     } else {
@@ -167,6 +172,7 @@ pub fn Tally.ladder(self, sizes: [Int], edit rng: Rng) -> List<Tally<Category>> 
 pub fn Tally.split(self, sizes: [Int], edit rng: Rng) -> List<Tally<Category>> fails Refusal {
   claim succeeds == (is_table(sizes) and sizes.sum() == @total)
   claim if fails { identical(rng, old rng) }
+  claim draws_made() <= 2 * @counts.size * sizes.size
   claim if succeeds { @are_subsamples(result, sizes) and @is_sum_of(result) }
 
   for size in sizes { @check_size(size) }
@@ -179,6 +185,7 @@ pub fn Tally.split(self, sizes: [Int], edit rng: Rng) -> List<Tally<Category>> f
 pub fn Tally.split_evenly(self, parts: Int, edit rng: Rng) -> List<Tally<Category>> fails Refusal {
   claim succeeds == (parts >= 1)
   claim if fails { identical(rng, old rng) }
+  claim draws_made() <= 2 * @counts.size * max(parts, 0)
   claim if succeeds { result.size == parts and @is_sum_of(result) }
   claim if succeeds {
     every at, part in result { part.total == @total / parts + Int(at < @total % parts) }
@@ -192,6 +199,7 @@ pub fn Tally.split_evenly(self, parts: Int, edit rng: Rng) -> List<Tally<Categor
 pub fn Tally.thin(self, probability: F64, edit rng: Rng) -> Tally<Category> fails Refusal {
   claim succeeds == (0.0 <= probability <= 1.0)
   claim if fails { identical(rng, old rng) }
+  claim draws_made() <= 2 * @counts.size and binomial.draw.calls.size <= 1
   claim if succeeds { result.is_within(self) }
   claim if succeeds and probability == 0.0 { result.total == 0 }
   claim if succeeds and probability == 1.0 { result.total == @total }
@@ -211,6 +219,7 @@ pub fn Tally.split_by_weights(self, weights: [F64], edit rng: Rng) -> List<Tally
     == ((every weight in weights { weight.is_finite() and weight >= 0.0 })
       and any weight in weights { weight > 0.0 })
   claim if fails { identical(rng, old rng) }
+  claim draws_made() <= 2 * @counts.size * weights.size and binomial.draw.calls.size <= weights.size
   claim if succeeds { result.size == weights.size and @is_sum_of(result) }
   claim if succeeds {
     every at, part in result { weights[at] > 0.0 or part.total == 0 }
@@ -234,6 +243,7 @@ fn Tally.check_size(self, size: Int) fails Refusal {
 fn Tally.pick(self, size: Int, edit rng: Rng) -> Tally<Category> {
   proved require 0 <= size <= @total
   claim result.total == size and result.is_within(self)
+  claim draws_made() <= 2 * @counts.size
 
   (counts, tree) = subtotals.pick(@counts, @tree, @total, size, edit rng)
   Tally { names: @names, counts, total: size, tree }
@@ -243,6 +253,7 @@ fn Tally.pick(self, size: Int, edit rng: Rng) -> Tally<Category> {
 fn Tally.deal(self, sizes: [Int], edit rng: Rng) -> List<Tally<Category>> {
   proved require is_table(sizes) and sizes.sum() == @total
   claim @are_subsamples(result, sizes) and @is_sum_of(result)
+  claim draws_made() <= 2 * @counts.size * sizes.size
 
   if sizes.is_empty() { return [] }
 
@@ -251,6 +262,7 @@ fn Tally.deal(self, sizes: [Int], edit rng: Rng) -> List<Tally<Category>> {
     invariant rest.is_within(self) and rest.total == sizes[done..].sum()
     invariant every at, count in @counts { units_at(parts, at) + rest.counts[at] == count }
     invariant @are_subsamples(parts, sizes[..done])
+    invariant draws_made() <= 2 * @counts.size * done
 
     part = rest.pick(size, edit rng)
     rest.remove(part)

@@ -9,7 +9,7 @@ part proofs/blocks
 import masks
 import random { Rng }
 import ./layouts { Layout, Node }
-import ./quick
+import ./quick { draws_made }
 
 pub const capacity = layouts.widest
 
@@ -21,6 +21,7 @@ pub simd fn pick(counts: [Int], size: Int, edit picked: [Int], edit rng: Rng) {
   require 1 <= counts.size <= capacity, picked.size == counts.size
   proved require are_counts(counts), 1 <= size <= counts.sum(), every n in picked { n == 0 }
   claim picked.sum() == size and fits_in(picked, counts)
+  claim draws_made() < counts.size
 
   var before: RunningTotals = [0; capacity + 1], total = 0, has_gaps = false
   for at, count in counts {
@@ -43,6 +44,7 @@ pub simd fn pick(counts: [Int], size: Int, edit picked: [Int], edit rng: Rng) {
   for at, node in layout.nodes {
     invariant block.is_on_track(undrawn, picked) and picked.sum() == size
     invariant every k in 0..64 { undrawn[k] == (at <= k < layout.nodes.size) }
+    invariant draws_made() <= at
 
     spec earlier = picked
     proof next_node_has_room(block, undrawn, picked, at, node.start, node.middle)
@@ -69,6 +71,7 @@ inline fn pick_sparsely(
   proved require layout.is_sound(counts.size), runs_through(before, counts)
   proved require 1 <= size <= counts.sum(), every n in picked { n == 0 }
   claim picked.sum() == size and fits_in(picked, counts)
+  claim draws_made() < counts.size
 
   spec block = Block { layout, before: before[..counts.size + 1] }
   (left_of, right_of) = (layout.left_of[..counts.size], layout.right_of[..counts.size])
@@ -90,6 +93,8 @@ inline fn pick_sparsely(
   while pending != 0 {
     invariant block.is_on_track(undrawn, picked) and picked.sum() == size
     invariant every k in 0..64 { undrawn[k] == has_bit(pending, k) }
+    invariant draws_made() <= layout.nodes.size
+    invariant every k in 0..64 { not undrawn[k] or draws_made() <= k }
 
     at = masks.first_set_bit(pending)
     node = layout.nodes[at]
@@ -128,6 +133,7 @@ inline fn share(
   proved require 0 <= picked[first] <= before[node.end] - before[node.start]
   claim is_shared(node, before, old picked, picked, first, second)
     and picked.sum() == old picked.sum()
+  claim draws_made() <= 1
 
   picks = picked[first]
   left = before[node.middle] - before[node.start]
@@ -142,6 +148,7 @@ pub simd fn pick_one(counts: [Int], edit rng: Rng) -> Int {
   require 1 <= counts.size <= capacity
   proved require are_counts(counts), counts.sum() >= 1
   claim 0 <= result < counts.size and counts[result] >= 1
+  claim draws_made() < counts.size
 
   var before: RunningTotals = [0; capacity + 1], total = 0
   for at, count in counts {
@@ -153,6 +160,8 @@ pub simd fn pick_one(counts: [Int], edit rng: Rng) -> Int {
 
   var start = 0, end = counts.size
   while end - start > 1 {
+    invariant draws_made() + end - start <= counts.size
+
     middle = (start + end) / 2
     is_left = quick.is_left(before[middle] - before[start], before[end] - before[middle], edit rng)
     start = if is_left { start } else { middle }

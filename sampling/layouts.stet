@@ -59,6 +59,7 @@ fn Layout.add_nodes(edit self, start: Position, end: Position) -> u64 {
 // All that the proofs of blocks.stet rely on.
 pub spec fn Layout.is_sound(self, width: Int) -> Bool {
   @nodes.size <= 64
+    and @nodes.size < max(width, 1)
     and @left_of.size == width
     and @right_of.size == width
     and (every node in @nodes { node.start < node.middle < node.end <= width })

@@ -20,6 +20,7 @@ pub fn weighted(units: Int, weights: [F64], edit rng: Rng) -> List<Int> {
   proved require units >= 0, has_weight(weights)
   proved require every weight in weights { weight.is_finite() and weight >= 0.0 }
   claim are_shares(result, units, weights)
+  claim binomial.draw.calls.size < weights.size
 
   // Scaling keeps the sum of huge weights finite.
   heaviest = weights.max_by(weight => weight) else never
@@ -31,6 +32,7 @@ fn descend(units: Int, weights: [F64], edit rng: Rng) -> List<Int> {
   require units >= 0, weights.size >= 1
   proved require are_scaled(weights), units == 0 or has_weight(weights)
   claim are_shares(result, units, weights)
+  claim binomial.draw.calls.size < weights.size
   decreases weights.size
 
   // A half that weighs nothing gets no units, so it stops here, before its shares would be 0 / 0.

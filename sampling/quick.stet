@@ -25,6 +25,9 @@ pub inline fn draw(left: Int, right: Int, size: Int, edit rng: Rng) -> Int {
   proved require left >= 0, right >= 0, 0 <= size <= left + right <= Int.max_value()
   claim 0 <= result <= left and 0 <= size - result <= right
 
+  // No more than this many units are ever placed one at a time.
+  claim Rng.below.calls.size <= few_units
+
   total = left + right
   unpicked = total - size
   fewest = min(min(left, right), min(size, unpicked))
@@ -50,6 +53,9 @@ pub inline fn is_left(left: Int, right: Int, edit rng: Rng) -> Bool {
 
   if min(left, right) == 0 { right == 0 } else { rng.below(left + right) < left }
 }
+
+// How many hypergeometric draws a call has made, which is the measure of its work.
+pub spec fn draws_made() -> Int { draw.calls.size + is_left.calls.size }
 
 inline fn by_rejection(left: Int, right: Int, size: Int, edit rng: Rng) -> Int {
   proved require left >= 0, right >= 0, 0 <= size <= left + right <= Int.max_value()

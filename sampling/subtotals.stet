@@ -12,7 +12,7 @@ part proofs/subtotals
 
 import random { Rng }
 import ./blocks { are_counts, fits_in }
-import ./quick
+import ./quick { draws_made }
 
 const counts_per_cache_line = 8
 
@@ -65,6 +65,7 @@ pub inline fn pick(
   proved require are_counts(counts), are_for(subtotals, counts), 0 <= size <= total
   proved require total == counts.sum()
   claim result.0.sum() == size and fits_in(result.0, counts) and are_for(result.1, result.0)
+  claim draws_made() <= 2 * counts.size
 
   var picked = List<Int>(), picked_subtotals = List.filled(subtotals.size, 0)
   picked.reserve_exact(counts.size)
@@ -92,6 +93,7 @@ fn Node.descend(
   proved require is_deep_enough(@subtotals.size, @counts.size)
   proved require picked_subtotals.size == @subtotals.size, every n in picked_subtotals { n == 0 }
   claim @has_given(size, old picked, picked) and add_up_to(picked_subtotals, @shares(picked))
+  claim draws_made() <= @subtotals.size + @counts.size
   decreases @subtotals.size
 
   if size == 0 { return }
@@ -181,7 +183,7 @@ pub spec fn are_for(subtotals: [Int], counts: [Int]) -> Bool {
 }
 
 spec fn node_count(categories: Int) -> Int {
-  claim result >= 0
+  claim 0 <= result <= max(categories - 2, 0)
   claim every width in 0..=categories { is_deep_enough(result, width) }
 
   if categories <= blocks.capacity { 0 } else { 2 * node_count(categories - categories / 2) + 1 }

@@ -27,6 +27,7 @@ fn Layout.check(self, width: Int) -> Bool {
   claim if result { @is_sound(width) }
 
   @nodes.size <= 64
+    and @nodes.size < max(width, 1)
     and @left_of.size == width
     and @right_of.size == width
     and @nodes.all(node => node.start < node.middle < node.end <= width)
