@@ -1,6 +1,6 @@
 import ../tests/inputs { Amount }
 import ./fairness { follows, follows_bell, ln_choose, weights_from }
-import ./outline { flaws }
+import ./outline { flaws, follows_series }
 
 const most = Int.max_value()
 
@@ -73,4 +73,12 @@ test "a height is the ratio of two exact chances" {
     height = trials.ln_height(trials.peak(), count).exp()
     expect (height - weight).abs() <= 1e-10 * weight + F64.smallest_normal()
   }
+}
+
+test "the heights are right however wide the peak is" (a: Amount, b: Amount) {
+  units = 1_000_000 + a.up_to(most - 1_000_000)
+  chance = each(F64(10_000 + b.up_to(units / 3)) / F64(units), 0.3, 0.5)
+  trials = Trials { units, chance }
+  peak = trials.peak()
+  expect follows_series(peak, 1.0 - 2.0 * chance, count => trials.ln_height(peak, count))
 }

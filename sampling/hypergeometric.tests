@@ -1,7 +1,7 @@
 import ../tests/inputs { Amount }
 import ./fairness { follows, follows_bell, ln_choose, weights_from }
-import ./outline { flaws }
-import ./urns
+import ./outline { flaws, follows_series }
+import ./urns { Urn }
 
 const most = Int.max_value()
 
@@ -73,4 +73,14 @@ test "a height is exact in a wide peak too" (a: Amount, b: Amount, c: Amount) {
       expect (mode.ln_height(count) - height.ln()).abs() <= 1e-10
     }
   }
+}
+
+test "the heights are right however wide the peak is" (a: Amount, b: u8, c: u8) {
+  total = each(1_000_000_000 + a.up_to(most - 1_000_000_000), most)
+  left = total / (Int(b) + 2)
+  urn = Urn { left, right: total - left, size: total / 258 * (Int(c) + 1) }
+  skew = F64(urn.right - urn.left) / F64(total) * (1.0 - 2.0 * F64(urn.size) / F64(total))
+  mode = likeliest(urn.left, urn.right, urn.size)
+  peak = Peak { ..mode.peak(), mean_past_mode: -urn.distance(urn.mode()), variance: urn.variance() }
+  expect follows_series(peak, skew, count => mode.ln_height(count))
 }

@@ -49,6 +49,15 @@ test "the verdicts hold for a small share of a rare side" {
   expect misjudged(rare, common, size) == [] and misjudged(common, size, rare) == []
 }
 
+// Here the long tail comes closest to the tries that are taken to be hopeless.
+test "the verdicts hold as a rare side's mean rises from 1 to 2,000" {
+  var size = 1_000_000_000
+  while size <= 2_000_000_000_000 {
+    expect misjudged(1_000_000, 1_000_000_000_000_000, size) == []
+    size += size / 50
+  }
+}
+
 test "the verdicts hold for generated draws" (a: Amount, b: Amount, c: Amount) {
   left = least + a.up_to(1_000_000)
   right = least + b.up_to(Int.max_value() - left - least)
