@@ -260,6 +260,8 @@ fn Tally.deal(self, sizes: [Int], edit rng: Rng) -> List<Tally<Category>> {
   var parts = List<Tally<Category>>(), rest = self
   for done, size in sizes[..sizes.size - 1] {
     invariant rest.is_within(self) and rest.total == sizes[done..].sum()
+
+    // Each unit is in one of the parts so far, or else in the rest.
     invariant every at, count in @counts { units_at(parts, at) + rest.counts[at] == count }
     invariant @are_subsamples(parts, sizes[..done])
     invariant draws_made() <= 2 * @counts.size * done

@@ -93,7 +93,6 @@ inline fn pick_sparsely(
   while pending != 0 {
     invariant block.is_on_track(undrawn, picked) and picked.sum() == size
     invariant every k in 0..64 { undrawn[k] == has_bit(pending, k) }
-    invariant draws_made() <= layout.nodes.size
     invariant every k in 0..64 { not undrawn[k] or draws_made() <= k }
 
     at = masks.first_set_bit(pending)
