@@ -1,6 +1,8 @@
 import ../tests/inputs { Amount }
+import ../tests/plain
 import ./fairness { follows, follows_bell, ln_choose, weights_from }
 import ./outline { flaws, follows_series }
+import ./tries { aimed }
 
 const most = Int.max_value()
 
@@ -81,4 +83,15 @@ test "the heights are right however wide the peak is" (a: Amount, b: Amount) {
   trials = Trials { units, chance }
   peak = trials.peak()
   expect follows_series(peak, 1.0 - 2.0 * chance, count => trials.ln_height(peak, count))
+}
+
+test "a try that's halfway between two counts of a huge peak is the plain one" (seed: u64) {
+  var source = random.new(seed)
+  (units, chance) = (source.between(1 << 60, most), 0.1 + 0.4 * source.float())
+  peak = Trials { units, chance }.peak()
+  for step in -20..=20 {
+    var rng = aimed(peak.variance, 0.1, F64(step) * 2e7 + 0.5 - peak.mean_past_mode)
+    var again = copy rng
+    expect draw(units, chance, edit rng) == plain.binomial(units, chance, edit again)
+  }
 }

@@ -1,4 +1,6 @@
 import ../tests/inputs { Amount }
+import ../tests/plain
+import ./tries { aimed, rigged }
 import ./urns { Urn }
 
 fn draws_plainly(left: Int, right: Int, size: Int, seed: u64, draws: Int) -> Bool {
@@ -42,38 +44,25 @@ test "a draw from a narrow peak is the plain one" {
 
 // Random tries hardly ever land where a shortcut could be wrong, so the tests below choose theirs.
 
-// Returns a generator that gives these two numbers first, by undoing xoshiro256**'s scrambling.
-fn rigged(first: u64, second: u64) -> Rng {
-  (b, next_b) = (unscrambled(first), unscrambled(second))
-  Rng.from_stand_in((1, b, 1 ^ b ^ next_b, 1)) else panic("the state isn't all zeros")
-}
-
-// The factors are the inverses of 9 and 5.
-fn unscrambled(bits: u64) -> u64 {
-  (bits *% 0x8e38_e38e_38e3_8e39).rotate_right(7) *% 0xcccc_cccc_cccc_cccd
-}
-
-test "a rigged generator gives the numbers that were chosen" (first: u64, second: u64) {
-  var rng = rigged(first, second)
-  expect rng.next() == first and rng.next() == second
-}
-
-fn bits_for(fraction: F64) -> u64 {
-  u64(fraction.ldexp(53).to_int_clamped(0, (1 << 53) - 1)) << 11
-}
-
-// Whether the draw is the plain one, if its first try is made from these numbers.
-fn starts_plainly(urn: Urn, level_bits: u64, across_bits: u64) -> Bool {
-  var rng = rigged(level_bits, across_bits), again = copy rng
+fn starts_plainly(urn: Urn, start: Rng) -> Bool {
+  var rng = copy start, again = copy start
   Urn { left, right, size } = urn
-  draw(left, right, size, edit rng) == hypergeometric.draw(left, right, size, edit again)
+  draw(left, right, size, edit rng) == plain.hypergeometric(left, right, size, edit again)
     and rng.next() == again.next()
 }
 
-// The same, if its first try is at this level and this distance from the mean.
+// Whether the draw is the plain one, if its first try is at this level and distance from the mean.
 fn tries_plainly(urn: Urn, level: F64, distance: F64) -> Bool {
-  across = 0.5 + distance * level / rejection.hat_width(urn.variance())
-  starts_plainly(urn, bits_for(1.0 - level), bits_for(across))
+  starts_plainly(urn, aimed(urn.variance(), level, distance))
+}
+
+test "a try that's halfway between two counts of a huge peak is the plain one" (seed: u64) {
+  var rng = random.new(seed)
+  (left, right) = (rng.between(1 << 60, 1 << 61), rng.between(1 << 60, 1 << 62))
+  urn = Urn { left, right, size: rng.between(1 << 59, 1 << 60) }
+  for step in -20..=20 {
+    expect tries_plainly(urn, 0.1, urn.distance(urn.mode() + step * 20_000_000) + 0.5)
+  }
 }
 
 test "a try that's nearly halfway between two counts is the plain one" (
@@ -110,7 +99,7 @@ test "a try from the lowest or the highest numbers is the plain one" (
   extremes: [u64; 5] = [0, (1 << 63) - 1, 1 << 63, (1 << 63) + (1 << 11), u64.max_value()]
   for urn in urns.generated(a, b, c) {
     for level_bits in extremes {
-      for across_bits in extremes { expect starts_plainly(urn, level_bits, across_bits) }
+      for across_bits in extremes { expect starts_plainly(urn, rigged(level_bits, across_bits)) }
     }
   }
 }

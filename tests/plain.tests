@@ -71,7 +71,7 @@ fn sizes_by_weights(units: Int, weights: [F64], edit rng: Rng) -> List<Int> {
   sizes_by_weights(on_left, left, edit rng) + sizes_by_weights(units - on_left, right, edit rng)
 }
 
-fn binomial(units: Int, chance: F64, edit rng: Rng) -> Int {
+pub fn binomial(units: Int, chance: F64, edit rng: Rng) -> Int {
   if chance == 0.0 { return 0 }
   if chance > 0.5 { return units - binomial(units, 1.0 - chance, edit rng) }
 
@@ -106,7 +106,7 @@ fn exact_product(units: Int, chance: F64) -> (Int, F64) {
   (Int(product / denominator), F64(product % denominator) / F64(denominator))
 }
 
-fn hypergeometric(left: Int, right: Int, size: Int, edit rng: Rng) -> Int {
+pub fn hypergeometric(left: Int, right: Int, size: Int, edit rng: Rng) -> Int {
   total = left + right
   fewest = min(min(left, right), min(size, total - size))
   if fewest > 24 { return large_hypergeometric(left, right, size, edit rng) }
@@ -132,7 +132,7 @@ fn large_hypergeometric(left: Int, right: Int, size: Int, edit rng: Rng) -> Int 
   rising = i128(mode + 1) * (right - size + mode + 1)
   slope = ln_ratio(F64(falling), F64(rising), F64(falling - rising))
 
-  (total, unpicked) = (F64(left + right), F64(left + right - size))
+  (total, unpicked) = (F64(left) + F64(right), F64(left + right - size))
   mean_past_mode = F64(i128(left) * size - i128(left + right) * mode) / total
   variance = F64(left) * F64(right) * F64(size) * unpicked / (total * total * (total - 1.0))
   (lowest, highest) = (max(0, size - right), min(left, size))

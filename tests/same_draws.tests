@@ -74,6 +74,12 @@ test "a table whose counts are of one magnitude draws plainly" (
   expect draws_plainly(whole, whole.total / 3, seed)
 }
 
+test "a draw that turns on the last bit of a variance is the plain one" {
+  var rng = random.new(256)
+  whole = tallies.from_counts(List.filled_by(95, _ => Int(rng.next() >> 1) / 256))
+  expect draws_plainly(whole, whole.total / 3, 256)
+}
+
 test "a table of any length draws plainly" {
   var rng = random.new(1)
   for categories in 0..300 {
