@@ -62,20 +62,30 @@ bench/jobs.stet times three whole jobs. Run it with `stet build bench/jobs.stet 
 
 ## What's proved
 
-These hold for every table and every seed, whenever a call returns. The proofs are checked for categories of Text, and other types run the same code.
+These hold for every table and every seed, whenever a call returns.
 
-- The parts of a split add back to the original in every category. `split` gives the sizes that were asked for, and those of `split_evenly` differ by at most one.
+- The parts of a split add back to the original in every category. `split` gives the sizes that were asked for, those of `split_evenly` differ by at most one with the larger ones first, and a weight of 0 gives an empty part.
 - A subsample, and each rung of a ladder, has exactly its size.
 - No draw takes more than a category holds, or gives a negative count.
 - Each rung of a ladder is contained in the one above it.
-- A table or a request is refused exactly when it's invalid.
-- No index is out of range, and no sum of counts overflows.
+- A table has the categories and counts that it was made from, in their order, and a drawn table has its original's categories. `to_map()`, `categories()` and `get` give exactly what a table has.
+- A table or a request is refused exactly when it's invalid, and a refusal uses no random numbers.
+- Each table that's drawn takes at most two hypergeometric draws for each category, however many units they hold. A thinning adds at most one binomial draw, and a split by weights one for each weight.
+- No call panics, whatever its counts, probability or weights.
+
+For claims of your own, `part.is_within(whole)` and `whole.is_sum_of(parts)` compare just the categories, in order, and their counts. The tables needn't have been drawn from one another.
+
+Where the proofs stop:
+
+- They're checked for categories of Text. Other types run the same code.
+- A hypergeometric or binomial draw tries until it succeeds, so it isn't proved to end, and no proof limits a call's time.
+- They don't cover running out of stack or memory. Each recursion halves a list, so it stays shallow. Nothing limits the number of parts or rungs, so too many can use up the memory.
 
 ## What's only tested
 
-- **Fairness.** Every kind of draw is compared with a model that lists every way to deal a small table's units. Larger draws, up to 2^63 - 1 units, are compared with exact chances or a bell curve. Chances are worked out in 64-bit floats, so they're subject to rounding.
-- **Time.** A draw tries until it succeeds, so it isn't proved to end. Tests limit the random numbers that a call uses for each category.
-- **That the shortcuts change no draw.** Most tries are settled by quick bounds, whose limits were found by measuring. The bounds are checked against exact chances, and whole draws are compared with a plain version's, from the same seed.
-- That `to_map()` and `categories()` copy a table faithfully, and that a weight of 0 gives an empty part.
-
-Four assumptions about floats, in sampling/binomial.stet and sampling/part_sizes.stet, are checked at run time, and would panic if they were wrong. Nothing limits the number of parts or rungs, so too many can use up the memory.
+- **Fairness.** Every kind of draw is compared with a model that lists every way to deal a small table's units. Larger draws, up to 2^63 - 1 units, are compared with exact chances or a bell curve. The chance that's given to each count is checked directly too, against exact ratios or, in the widest peaks, Stirling's series. Chances are worked out in 64-bit floats, so they're subject to rounding.
+- **That the shortcuts change no draw.** Most tries are settled by quick bounds. Their limits are derived by hand for wide peaks, in sampling/squeeze.stet, and otherwise measured. They're checked against exact chances up to a mean of 10 billion, past which they aren't used, and by tries that are aimed at the close cases.
+- **That a seed keeps its draws.** Every kind of draw is compared with a plain version, which shares only its logarithms with the package, and with digests of what the first release drew.
+- **Time.** Tests limit the average tries of a draw, and the random numbers that a call uses for each category. test/time.stet times every kind of draw on six patterns of counts, up to the largest, and fails if one takes 40 times as long as it does on small counts.
+- **That a program which imports the package can be released,** with claims of its own. test/release_a_user.sh releases one.
+- Which `Refusal` an invalid request gets, and its message.
