@@ -52,15 +52,12 @@ pub proof fn what_is_sum_of_means(a: Map<Text, Int>, b: Map<Text, Int>, whole: M
       and every at, count in whole.values() { a.values()[at] + b.values()[at] == count })
 }
 
-pub fn make_and_read(counts: Map<Text, Int>, word: Text) {
-  claim never panics except ["deep recursion"]
-
-  _ = tallies.from_counts(counts.values()) catch _ { tallies.from_counts([]) }
-  words = from_map(counts)
+// Generic code is proved for the types that it's called with, so these make each call with Text.
+// A claim here would miss the calls after a refusal, so each call has its own.
+pub fn read_words(words: Tally<Text>, word: Text) {
   _ = (words.categories(), words.get(word), words.to_map())
 }
 
-// Generic code is proved for the types that it's called with, so this calls each draw with Text.
 pub fn draw_words(
   words: Tally<Text>,
   number: Int,
@@ -69,9 +66,6 @@ pub fn draw_words(
   weights: [F64],
   edit rng: Rng,
 ) {
-  // Each recursion halves a list, so none is more than about 50 calls deep.
-  claim never panics except ["deep recursion"]
-
   _ = words.subsample(number, edit rng)
   _ = words.thin(chance, edit rng)
   _ = words.ladder(sizes, edit rng)

@@ -1,4 +1,7 @@
 // Subsamples, thins and splits tables of counts, without listing the units that they stand for.
+//
+// The claims against panics leave out deep recursion. Each recursion halves a list, so none is more
+// than about 50 calls deep.
 
 pub module
 
@@ -59,6 +62,7 @@ pub Refusal is Shown {
 // Makes a table whose categories are the map's keys, in the map's order.
 pub fn from_map<Category: Key + Copy + Owned>(take counts: Map<Category, Int>) -> Tally<Category>
     fails Refusal {
+  claim never panics except ["deep recursion"]
   claim succeeds == is_table(counts.values())
   claim if succeeds {
     result.categories() == counts.keys() and result.counts == counts.values()
@@ -72,6 +76,7 @@ pub fn from_map<Category: Key + Copy + Owned>(take counts: Map<Category, Int>) -
 
 // Makes a table whose categories are the list's positions: 0, 1, 2 and so on.
 pub fn from_counts(counts: [Int]) -> Tally<Int> fails Refusal {
+  claim never panics except ["deep recursion"]
   claim succeeds == is_table(counts)
   claim if succeeds {
     result.categories() == range_list(0, counts.size) and result.counts == counts
@@ -97,6 +102,7 @@ fn checked_total(counts: [Int]) -> Int fails Refusal {
 
 // Returns the categories in their order, including those that hold nothing.
 pub fn Tally.categories(self) -> List<Category> {
+  claim never panics
   claim result.size == @counts.size
   claim every at, category in result { @get(category) == @counts[at] }
 
@@ -105,11 +111,14 @@ pub fn Tally.categories(self) -> List<Category> {
 
 // Returns how many units a category holds, or none if the table has no such category.
 pub fn Tally.get(self, category: read Category) -> Int? {
+  claim never panics
+
   count_at(@counts, try @names.position(category))
 }
 
 // Returns every category with its count, in their order.
 pub fn Tally.to_map(take self) -> Map<Category, Int> {
+  claim never panics
   claim result.keys() == @categories() and result.values() == @counts
 
   // The names are only copied if some table still needs them.
@@ -125,6 +134,7 @@ fn count_at(counts: [Int], at: Int) -> Int { counts.get(at) else panic("every na
 
 // Picks exactly `size` units without putting any back. Every set of that many is equally likely.
 pub fn Tally.subsample(self, size: Int, edit rng: Rng) -> Tally<Category> fails Refusal {
+  claim never panics except ["deep recursion"]
   claim succeeds == (0 <= size <= @total)
   claim if fails { identical(rng, old rng) }
   claim draws_made() <= 2 * @counts.size
@@ -137,6 +147,7 @@ pub fn Tally.subsample(self, size: Int, edit rng: Rng) -> Tally<Category> fails 
 // Returns a subsample of each size, each drawn from the one before it, so the largest size has to
 // come first. Taken by itself, every rung is a fair subsample of this table.
 pub fn Tally.ladder(self, sizes: [Int], edit rng: Rng) -> List<Tally<Category>> fails Refusal {
+  claim never panics except ["deep recursion"]
   claim succeeds
     == every at, size in sizes { 0 <= size <= @total and (at == 0 or size <= sizes[at - 1]) }
   claim if fails { identical(rng, old rng) }
@@ -170,6 +181,7 @@ pub fn Tally.ladder(self, sizes: [Int], edit rng: Rng) -> List<Tally<Category>> 
 // Deals every unit into parts of exactly these sizes, which have to add up to the total. Every such
 // deal is equally likely.
 pub fn Tally.split(self, sizes: [Int], edit rng: Rng) -> List<Tally<Category>> fails Refusal {
+  claim never panics except ["deep recursion"]
   claim succeeds == (is_table(sizes) and sizes.sum() == @total)
   claim if fails { identical(rng, old rng) }
   claim draws_made() <= 2 * @counts.size * sizes.size
@@ -183,6 +195,7 @@ pub fn Tally.split(self, sizes: [Int], edit rng: Rng) -> List<Tally<Category>> f
 // Deals every unit into this many parts of one size. If the total doesn't divide, the first parts
 // get one unit more.
 pub fn Tally.split_evenly(self, parts: Int, edit rng: Rng) -> List<Tally<Category>> fails Refusal {
+  claim never panics except ["deep recursion"]
   claim succeeds == (parts >= 1)
   claim if fails { identical(rng, old rng) }
   claim draws_made() <= 2 * @counts.size * max(parts, 0)
@@ -197,6 +210,7 @@ pub fn Tally.split_evenly(self, parts: Int, edit rng: Rng) -> List<Tally<Categor
 
 // Keeps each unit with this probability, whatever happens to the others, so the total varies.
 pub fn Tally.thin(self, probability: F64, edit rng: Rng) -> Tally<Category> fails Refusal {
+  claim never panics except ["deep recursion"]
   claim succeeds == (0.0 <= probability <= 1.0)
   claim if fails { identical(rng, old rng) }
   claim draws_made() <= 2 * @counts.size and binomial.draw.calls.size <= 1
@@ -215,6 +229,7 @@ pub fn Tally.thin(self, probability: F64, edit rng: Rng) -> Tally<Category> fail
 // others. So the sizes of the parts vary, and a weight of 0 gives an empty part.
 pub fn Tally.split_by_weights(self, weights: [F64], edit rng: Rng) -> List<Tally<Category>>
     fails Refusal {
+  claim never panics except ["deep recursion"]
   claim succeeds
     == ((every weight in weights { weight.is_finite() and weight >= 0.0 })
       and any weight in weights { weight > 0.0 })
