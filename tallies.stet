@@ -138,6 +138,7 @@ pub fn Tally.subsample(self, size: Int, edit rng: Rng) -> Tally<Category> fails 
   claim succeeds == (0 <= size <= @total)
   claim if fails { identical(rng, old rng) }
   claim draws_made() <= 2 * @counts.size
+  claim never uses Rng.next except [quick.draw, quick.is_left]
   claim if succeeds { result.total == size and result.is_within(self) }
 
   @check_size(size)
@@ -152,6 +153,7 @@ pub fn Tally.ladder(self, sizes: [Int], edit rng: Rng) -> List<Tally<Category>> 
     == every at, size in sizes { 0 <= size <= @total and (at == 0 or size <= sizes[at - 1]) }
   claim if fails { identical(rng, old rng) }
   claim draws_made() <= 2 * @counts.size * sizes.size
+  claim never uses Rng.next except [quick.draw, quick.is_left]
   claim if succeeds { @are_subsamples(result, sizes) }
   claim if succeeds {
     every at in 1..result.size { result[at].is_within(result[at - 1]) }
@@ -185,6 +187,7 @@ pub fn Tally.split(self, sizes: [Int], edit rng: Rng) -> List<Tally<Category>> f
   claim succeeds == (is_table(sizes) and sizes.sum() == @total)
   claim if fails { identical(rng, old rng) }
   claim draws_made() <= 2 * @counts.size * sizes.size
+  claim never uses Rng.next except [quick.draw, quick.is_left]
   claim if succeeds { @are_subsamples(result, sizes) and @is_sum_of(result) }
 
   for size in sizes { @check_size(size) }
@@ -199,6 +202,7 @@ pub fn Tally.split_evenly(self, parts: Int, edit rng: Rng) -> List<Tally<Categor
   claim succeeds == (parts >= 1)
   claim if fails { identical(rng, old rng) }
   claim draws_made() <= 2 * @counts.size * max(parts, 0)
+  claim never uses Rng.next except [quick.draw, quick.is_left]
   claim if succeeds { result.size == parts and @is_sum_of(result) }
   claim if succeeds {
     every at, part in result { part.total == @total / parts + Int(at < @total % parts) }
@@ -214,6 +218,7 @@ pub fn Tally.thin(self, probability: F64, edit rng: Rng) -> Tally<Category> fail
   claim succeeds == (0.0 <= probability <= 1.0)
   claim if fails { identical(rng, old rng) }
   claim draws_made() <= 2 * @counts.size and binomial.draw.calls.size <= 1
+  claim never uses Rng.next except [quick.draw, quick.is_left, binomial.draw]
   claim if succeeds { result.is_within(self) }
   claim if succeeds and probability == 0.0 { result.total == 0 }
   claim if succeeds and probability == 1.0 { result.total == @total }
@@ -235,6 +240,7 @@ pub fn Tally.split_by_weights(self, weights: [F64], edit rng: Rng) -> List<Tally
       and any weight in weights { weight > 0.0 })
   claim if fails { identical(rng, old rng) }
   claim draws_made() <= 2 * @counts.size * weights.size and binomial.draw.calls.size <= weights.size
+  claim never uses Rng.next except [quick.draw, quick.is_left, binomial.draw]
   claim if succeeds { result.size == weights.size and @is_sum_of(result) }
   claim if succeeds {
     every at, part in result { weights[at] > 0.0 or part.total == 0 }

@@ -54,7 +54,8 @@ pub inline fn is_left(left: Int, right: Int, edit rng: Rng) -> Bool {
   if min(left, right) == 0 { right == 0 } else { rng.below(left + right) < left }
 }
 
-// How many hypergeometric draws a call has made, which is the measure of its work.
+// How many hypergeometric draws a call has made, which is the measure of its work. A caller also
+// has to claim that it takes no random numbers by another way, since those wouldn't be counted.
 pub spec fn draws_made() -> Int { draw.calls.size + is_left.calls.size }
 
 inline fn by_rejection(left: Int, right: Int, size: Int, edit rng: Rng) -> Int {
