@@ -36,6 +36,7 @@ fn hold_out(genes: Tally<Gene>, edit rng: Rng) -> List<Tally<Gene>> {
 }
 
 fn poll(votes: Map<Text, Int>, size: Int, edit rng: Rng) -> Map<Text, Int> {
+  claim never panics except ["deep recursion"]
   claim if succeeds { result.keys() == votes.keys() and result.values().sum() == size }
 
   tallies.from_map(votes).subsample(size, edit rng).to_map()
