@@ -42,6 +42,34 @@ fn poll(votes: Map<Text, Int>, size: Int, edit rng: Rng) -> Map<Text, Int> {
   tallies.from_map(votes).subsample(size, edit rng).to_map()
 }
 
+// Each call has a case of its own, so that one's refusal can't hide another's panic.
+pub type Call =
+  | from_map(Map<Text, Int>)
+  | from_counts(List<Int>)
+  | look_up(Text)
+  | subsample(Int)
+  | thin(F64)
+  | ladder(List<Int>)
+  | split(List<Int>)
+  | split_evenly(Int)
+  | split_by_weights(List<F64>)
+
+pub fn make(call: Call, words: Tally<Text>, edit rng: Rng) {
+  claim never panics except ["deep recursion"]
+
+  match call {
+    :from_map(counts) => _ = tallies.from_map(counts)
+    :from_counts(counts) => _ = tallies.from_counts(counts)
+    :look_up(word) => _ = (words.categories(), words.get(word), words.to_map())
+    :subsample(size) => _ = words.subsample(size, edit rng)
+    :thin(probability) => _ = words.thin(probability, edit rng)
+    :ladder(sizes) => _ = words.ladder(sizes, edit rng)
+    :split(sizes) => _ = words.split(sizes, edit rng)
+    :split_evenly(parts) => _ = words.split_evenly(parts, edit rng)
+    :split_by_weights(weights) => _ = words.split_by_weights(weights, edit rng)
+  }
+}
+
 fn votes_of(yes: u8, no: u8) -> Map<Text, Int> {
   var votes = Map<Text, Int>()
   votes["yes"] = yes
