@@ -42,7 +42,13 @@ fn add_up(counts: [Int], edit subtotals: [Int]) -> Int {
 
   if subtotals.is_empty() {
     var total = 0
-    for count in counts { total += count }
+    for at, count in counts {
+      // Our own proofs pass without this, but a user's claim against panics needs it.
+      invariant total == counts[..at].sum()
+
+      total += count
+    }
+
     return total
   }
 
