@@ -4,6 +4,7 @@
 - Must a seed draw the same tables in every version? SPEC.md doesn't say, so it does. That keeps a draw on one core, since each node takes its random numbers where the one before it stopped.
 - Does a split give parts of exact sizes, or send each unit to a part by chance? SPEC.md doesn't say, so there's a call for each.
 - Should a drawn table drop the categories that got no units? It keeps them at 0, so that tables line up by position.
+- Should a split into more parts than memory can hold be refused? SPEC.md gives no limit, so there's none, and `split_evenly(1_000_000_000_000)` ends the program. A caller that takes the number from outside has to limit it. The alternative is a `max_parts` option, with a `Refusal` of its own.
 
 ## What must always hold
 1. The parts of a split add back to the original in every category.

@@ -58,7 +58,7 @@ bench/jobs.stet times three whole jobs. Run it with `stet build bench/jobs.stet 
 | 1,000 maps of 30,000 genes, each subsampled and read back | 0.9 s | 3 MB |
 | 5 million polls of 1,000 votes for 8 candidates | 0.9 s | under 1 MB |
 
-`from_map` copies no names if you don't use the map again, and `to_map()` copies none if no other table still shares them and you don't use this one again.
+`from_map` copies no names if you don't use the map again, and `to_map()` copies none if no other table still shares them and you don't use this one again. In a server's request, a pool task or an isolated task, `to_map()` may copy them anyway.
 
 ## What's proved
 
@@ -70,16 +70,16 @@ These hold for every table and every seed, whenever a call returns.
 - Each rung of a ladder is contained in the one above it.
 - A table has the categories and counts that it was made from, in their order, and a drawn table has its original's categories. `to_map()`, `categories()` and `get` give exactly what a table has.
 - A table or a request is refused exactly when it's invalid, and a refusal uses no random numbers.
-- Each table that's drawn takes at most two hypergeometric draws for each category, however many units they hold. A thinning adds at most one binomial draw, and a split by weights one for each weight.
-- No call panics, whatever its counts, probability or weights.
+- Each table that's drawn takes at most two hypergeometric draws for each category, however many units they hold. A thinning adds at most one binomial draw, and a split by weights one for each weight. Nothing else takes numbers from the generator.
+- No call panics, whatever its arguments.
 
-For claims of your own, `part.is_within(whole)` and `whole.is_sum_of(parts)` compare just the categories, in order, and their counts. The tables needn't have been drawn from one another.
+For claims of your own, `part.is_within(whole)` and `whole.is_sum_of(parts)` compare just the categories, in order, and their counts. The tables needn't have been drawn from one another. A function that calls the package can `claim never panics except ["deep recursion"]`, but a file that says `must not panic` can't use it.
 
 Where the proofs stop:
 
 - They're checked for categories of Text. Other types run the same code.
 - A hypergeometric or binomial draw tries until it succeeds, so it isn't proved to end, and no proof limits a call's time.
-- They don't cover running out of stack or memory. Each recursion halves a list, so it stays shallow. Nothing limits the number of parts or rungs, so too many can use up the memory.
+- They don't cover running out of stack or memory. Each recursion halves a list, so it stays shallow. Nothing limits the number of parts or rungs, so asking for too many isn't refused, and ends the program when its memory runs out.
 
 ## What's only tested
 
