@@ -1,24 +1,31 @@
 # Notes
 
 ## Open questions
-- Must a seed draw the same tables in every version? SPEC.md doesn't say, so it does. That keeps a draw on one core, since each node takes its random numbers where the one before it stopped.
-- Does a split give parts of exact sizes, or send each unit to a part by chance? SPEC.md doesn't say, so there's a call for each.
-- Should a drawn table drop the categories that got no units? It keeps them at 0, so that tables line up by position.
-- Should a split into more parts than memory can hold be refused? SPEC.md gives no limit, so there's none, and `split_evenly(1_000_000_000_000)` ends the program. A caller that takes the number from outside has to limit it. The alternative is a `max_parts` option, with a `Refusal` of its own.
+None.
 
 ## What must always hold
 1. The parts of a split add back to the original in every category.
 2. A fixed-size subsample has exactly that size.
 3. A subsample or a thinning never takes more than a category holds, and no count is ever negative.
 4. Each rung of a ladder is contained in the one above it.
-5. Draws are fair: a result is as likely as it would be if every unit were listed and drawn by hand, however large the counts are.
+5. Draws are fair, from a table or a study: a result is as likely as it would be if every unit were listed and drawn by hand, however large the counts are.
 6. The time that a draw takes depends on the number of categories, even when they hold billions of units.
-7. A generator in a given state gives the draws that tests/plain.tests does, and is left in the same state.
+7. A seed keeps its draws from version to version, for tables and for studies. A generator in a given state gives the draws that tests/plain.tests does, and is left in the same state. That keeps a draw on one core.
+8. No unit of a study ever changes its sample or category. A study holds exactly what its tables did, a draw never takes more than a sample holds of a category, and a split's parts add back in every sample and category.
+9. After an even depth, every sample that wasn't shallow has exactly that depth, and every shallow one is reported.
+10. A study's memory, and the time to draw from it, grow with its samples plus its categories plus its non-zero counts, and never with samples times categories, or with units. Reading a sample's non-empty categories costs only as much as there are of them.
 
 ## Other rules
+- There are both kinds of split: into parts of exact sizes, and by weights, where each unit goes to a part by chance.
+- A drawn table keeps its empty categories at 0. A drawn study keeps its empty categories and samples, in order, except for shallow samples that the caller chose to drop.
+- The number of parts has no limit, and README.md has to say so. A caller that takes the number from outside has to limit it.
 - A ladder's sizes may repeat, and may be 0 or the whole total. Sizes that rise are refused and not sorted, so that rung i always has size i.
 - When `split_evenly` can't divide the total, the first parts get the extra units. With more parts than units, the last ones are empty.
 - Weights needn't add up to 1. They have to be finite and not negative, and at least one has to be positive.
 - A table may have no categories or no units. `split([])` of a table with no units gives no parts.
 - `get` returns 0 for a category that holds nothing, and none for one that the table doesn't have.
 - A refused request uses no random numbers.
+- A study may have no samples, and a sample may have no categories or no units.
+- Any text is a sample name, even an empty one, and names are compared exactly. If a study has both a repeated name and too large a total, the refusal names the first repeat.
+- A sample with exactly the depth that's asked for isn't shallow. A depth above every sample's, or above the grand total, only makes them all shallow.
+- A study's draws depend only on the generator and its samples' non-zero counts, in order. So dropping its empty categories first changes no draw.
