@@ -7,11 +7,14 @@ pub module
 
 must only panic explicitly
 
+part study
+
 import random { Rng }
 import ./sampling/binomial
 import ./sampling/blocks { fits_in }
 import ./sampling/part_sizes
 import ./sampling/quick { draws_made }
+import ./sampling/sparse { Sample }
 import ./sampling/subtotals
 
 // A table of counts. It never changes once it's made.

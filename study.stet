@@ -1,0 +1,85 @@
+// A study: many samples that are counted over the same categories.
+
+part of tallies
+
+// Named samples, which each hold a few of the categories. It never changes once it's made.
+pub type Study<Category: Key + Copy + Owned> {
+  // The categories, which are shared as a table's are. Only the keys matter.
+  names: Frozen<Map<Category, Int>>,
+  // How many units each sample holds, as a table whose categories are the sample names.
+  pub readonly depths: Tally<Text>,
+  pub readonly total: Int,
+  // These are in the order of `depths`.
+  samples: List<Sample>,
+}
+
+// Why a study or an even depth was refused. A draw from the whole study fails as a table's does.
+pub type StudyRefusal = repeated_sample(name: Text) | total_too_large
+
+pub StudyRefusal is Shown {
+  fn text(self) -> Text {
+    match self {
+      :repeated_sample(name) => "more than one sample is named {name}"
+      :total_too_large => "the samples add up to more than {Int.max_value()}"
+    }
+  }
+}
+
+// Makes a study with a sample for each name and table. It has all of the tables' categories, even
+// empty ones, in the order that they first appear.
+pub fn from_tables<Category: Key + Copy + Owned>(
+  tables: [(Text, Tally<Category>)],
+) -> Study<Category> fails StudyRefusal {
+  var totals = Map<Text, Int>()
+  for (name, tally) in tables {
+    if totals.has(name) { fail :repeated_sample(name) }
+    totals[name] = tally.total
+  }
+
+  depths = from_map(totals) catch _ { fail :total_too_large }
+
+  var names = Map<Category, Int>(), samples = List<Sample>()
+  for (_, tally) in tables { samples.push(tally.line_up(edit names)) }
+  Study { names: Frozen.of(names), depths, total: depths.total, samples }
+}
+
+// Adds this table's new categories to a study's, and returns its counts at their positions there.
+fn Tally.line_up(self, edit names: Map<Category, Int>) -> Sample {
+  var positions = List<Int>()
+  for category, _ in @names.value { positions.push(names.position_or_insert(category, 0)) }
+  Sample.of(positions, @counts)
+}
+
+// Returns the samples' names in their order.
+pub fn Study.sample_names(self) -> List<Text> { @depths.categories() }
+
+// Returns the categories in their order, including those that hold nothing.
+pub fn Study.categories(self) -> List<Category> { @names.keys() }
+
+// Returns how many units of a category a sample holds, or none if the study lacks either.
+pub fn Study.get(self, sample: Str, category: read Category) -> Int? {
+  (try @find(sample)).get(try @names.position(category))
+}
+
+// Returns a sample as a table with all of the study's categories, or none if there's no such
+// sample.
+pub fn Study.table_of(self, sample: Str) -> Tally<Category>? {
+  at = try @depths.names.position(sample)
+  @tally(sparse.pool(@samples[at..at + 1], @names.size), count_at(@depths.counts, at))
+}
+
+// Returns just the categories that a sample has units of, with their counts, in the study's order.
+// Returns none if there's no such sample.
+pub fn Study.non_empty(self, sample: Str) -> List<(Category, Int)>? {
+  (try @find(sample)).cells.map(cell => (@names.key_at(cell.position), cell.count))
+}
+
+// Returns a table that adds up all of the samples.
+pub fn Study.pooled(self) -> Tally<Category> { @tally(sparse.pool(@samples, @names.size), @total) }
+
+fn Study.find(self, sample: Str) -> read Sample? { @samples[try @depths.names.position(sample)] }
+
+fn Study.tally(self, take counts: List<Int>, total: Int) -> Tally<Category> {
+  tree = subtotals.of(counts)
+  Tally { names: @names, counts, total, tree }
+}
