@@ -13,14 +13,24 @@ pub type Study<Category: Key + Copy + Owned> {
   samples: List<Sample>,
 }
 
+// What an even depth does about a sample that has too few units: refuse the call, leave the sample
+// out, or keep it whole.
+pub type IfShallow = refuse | drop | keep
+
 // Why a study or an even depth was refused. A draw from the whole study fails as a table's does.
-pub type StudyRefusal = repeated_sample(name: Text) | total_too_large
+pub type StudyRefusal =
+  | repeated_sample(name: Text)
+  | total_too_large
+  | negative_depth(depth: Int)
+  | shallow_sample(name: Text, depth: Int)
 
 pub StudyRefusal is Shown {
   fn text(self) -> Text {
     match self {
       :repeated_sample(name) => "more than one sample is named {name}"
       :total_too_large => "the samples add up to more than {Int.max_value()}"
+      :negative_depth(depth) => "can't bring samples to a depth of {depth}"
+      :shallow_sample(name, depth) => "the sample {name} is too shallow, with a depth of {depth}"
     }
   }
 }
@@ -76,6 +86,42 @@ pub fn Study.non_empty(self, sample: Str) -> List<(Category, Int)>? {
 
 // Returns a table that adds up all of the samples.
 pub fn Study.pooled(self) -> Tally<Category> { @tally(sparse.pool(@samples, @names.size), @total) }
+
+// Subsamples each sample to exactly `depth` units, whatever happens to the others. Returns the new
+// study, and the names of the samples that have fewer units than that, in their order.
+pub fn Study.even_depth(
+  self,
+  depth: Int,
+  if_shallow: IfShallow,
+  edit rng: Rng,
+) -> (Study<Category>, List<Text>) fails StudyRefusal {
+  if depth < 0 { fail :negative_depth(depth) }
+
+  var shallow = List<Text>(), sizes = Map<Text, Int>()
+  for at, name in @sample_names() {
+    held = count_at(@depths.counts, at)
+    if held < depth {
+      if if_shallow is :refuse { fail :shallow_sample(name, held) }
+      shallow.push(name)
+    }
+
+    if held >= depth or if_shallow is :keep { sizes[name] = min(held, depth) }
+  }
+
+  depths = from_map(sizes) catch _ { panic("a draw holds no more than its study") }
+  (@pick(depths, edit rng), shallow)
+}
+
+// Subsamples each sample that `depths` names to its count there.
+fn Study.pick(self, take depths: Tally<Text>, edit rng: Rng) -> Study<Category> {
+  var samples = List<Sample>()
+  for at, name in depths.categories() {
+    sample = @find(name) else panic("every name has a sample")
+    samples.push(sample.pick(count_at(depths.counts, at), edit rng))
+  }
+
+  Study { names: @names, total: depths.total, depths, samples }
+}
 
 fn Study.find(self, sample: Str) -> read Sample? { @samples[try @depths.names.position(sample)] }
 

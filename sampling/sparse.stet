@@ -4,6 +4,9 @@
 // The indexes and sums of a study are here and not in generic code, where a user's release couldn't
 // prove their guards.
 
+import random { Rng }
+import ./subtotals
+
 pub data Cell { position: Int, count: Int }
 
 // The cells are in order of position, and none is empty.
@@ -34,4 +37,28 @@ pub fn pool(samples: [Sample], categories: Size) -> List<Int> {
 
 fn Sample.add_to(self, edit counts: [Int]) {
   for cell in @cells { counts[cell.position] += cell.count }
+}
+
+// Picks `size` of the sample's units, with every set of them equally likely.
+pub fn Sample.pick(self, size: Int, edit rng: Rng) -> Sample {
+  @with_counts(@picks(size, edit rng))
+}
+
+// Returns how many of `size` picks each cell gives.
+fn Sample.picks(self, size: Int, edit rng: Rng) -> List<Int> {
+  counts = @cells.map(cell => cell.count)
+  (picked, _) = subtotals.pick(counts, subtotals.of(counts), counts.sum(), size, edit rng)
+  picked
+}
+
+// Gives each cell a new count. The empty ones are left out, so that a small sample of a large one
+// is as small and as quick as if a user had made it.
+fn Sample.with_counts(self, counts: [Int]) -> Sample {
+  var cells = List<Cell>()
+  cells.reserve_exact(counts.count(count => count > 0))
+  for at, cell in @cells {
+    if counts[at] > 0 { cells.push(Cell { ..cell, count: counts[at] }) }
+  }
+
+  Sample { cells }
 }

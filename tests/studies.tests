@@ -54,6 +54,19 @@ pub fn Grid.pooled(self) -> List<Int> {
   List.filled_by(@categories.size, at => @rows.sum(row => row[at]))
 }
 
+// Whether each sample is one of `whole`'s, with the same categories and no more of any.
+pub fn Grid.is_within(self, whole: Grid) -> Bool {
+  @categories == whole.categories and @samples.size.all_below(at => {
+    whole.samples.find(@samples[at]) is some(row)
+      and @categories.size.all_below(column => 0 <= @rows[at][column] <= whole.rows[row][column])
+  })
+}
+
+// Returns every sample's count of every category, one sample after another.
+pub fn counts_of(study: Study<Text>) -> List<Int> {
+  study.sample_names().flat_map(name => (study.table_of(name) else panic("it's there")).counts)
+}
+
 // Returns what a study holds. Every other way to read it has to agree.
 pub fn grid_of(study: Study<Text>) -> Grid {
   (samples, categories) = (study.sample_names(), study.categories())

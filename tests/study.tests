@@ -60,6 +60,8 @@ test "a study's refusal says what was wrong" {
   (refusal, message) = each(
     (StudyRefusal.repeated_sample("gut"), "more than one sample is named gut"),
     (StudyRefusal.total_too_large, "the samples add up to more than 9223372036854775807"),
+    (StudyRefusal.negative_depth(-1), "can't bring samples to a depth of -1"),
+    (StudyRefusal.shallow_sample("skin", 3), "the sample skin is too shallow, with a depth of 3"),
   )
 
   expect "{refusal}" == message
