@@ -112,6 +112,32 @@ pub fn Study.even_depth(
   (@pick(depths, edit rng), shallow)
 }
 
+// Picks exactly `size` of all the study's units, as a table's `subsample` does, so depths vary.
+pub fn Study.subsample(self, size: Int, edit rng: Rng) -> Study<Category> fails Refusal {
+  // Once it's known how many units a sample gives, every set of that many is equally likely. The
+  // same goes for a thinning, and for each part of a split.
+  @pick(@depths.subsample(size, edit rng), edit rng)
+}
+
+// Keeps each unit with this probability, as a table's `thin` does.
+pub fn Study.thin(self, probability: F64, edit rng: Rng) -> Study<Category> fails Refusal {
+  @pick(@depths.thin(probability, edit rng), edit rng)
+}
+
+// Sends each unit to one part, as a table's `split_by_weights` does. Every part has all of the
+// samples and categories.
+pub fn Study.split_by_weights(self, weights: [F64], edit rng: Rng) -> List<Study<Category>>
+    fails Refusal {
+  shares = @depths.split_by_weights(weights, edit rng)
+  var parts = List<Study<Category>>(), rest = copy @samples
+  for depths in take shares {
+    samples = sparse.take_out(edit rest, depths.counts, edit rng)
+    parts.push(Study { names: @names, total: depths.total, depths, samples })
+  }
+
+  parts
+}
+
 // Subsamples each sample that `depths` names to its count there.
 fn Study.pick(self, take depths: Tally<Text>, edit rng: Rng) -> Study<Category> {
   var samples = List<Sample>()

@@ -44,6 +44,20 @@ pub fn Sample.pick(self, size: Int, edit rng: Rng) -> Sample {
   @with_counts(@picks(size, edit rng))
 }
 
+// Picks each sample's size from it, and leaves it with the units that weren't picked.
+pub fn take_out(edit samples: [Sample], sizes: [Int], edit rng: Rng) -> List<Sample> {
+  var taken = List<Sample>()
+  for at, size in sizes { taken.push(samples[at].take_out(size, edit rng)) }
+  taken
+}
+
+fn Sample.take_out(edit self, size: Int, edit rng: Rng) -> Sample {
+  picked = @picks(size, edit rng)
+  taken = @with_counts(picked)
+  self = @with_counts(List.filled_by(@cells.size, at => @cells[at].count - picked[at]))
+  taken
+}
+
 // Returns how many of `size` picks each cell gives.
 fn Sample.picks(self, size: Int, edit rng: Rng) -> List<Int> {
   counts = @cells.map(cell => cell.count)
