@@ -87,6 +87,18 @@ pub fn Study.non_empty(self, sample: Str) -> List<(Category, Int)>? {
 // Returns a table that adds up all of the samples.
 pub fn Study.pooled(self) -> Tally<Category> { @tally(sparse.pool(@samples, @names.size), @total) }
 
+// Returns the study without the categories that no sample has a unit of.
+pub fn Study.without_empty_categories(self) -> Study<Category> {
+  var names = Map<Category, Int>(), new_positions = List<Int>()
+  for at, count in sparse.pool(@samples, @names.size) {
+    new_positions.push(names.size)
+    if count > 0 { names[@names.key_at(at)] = 0 }
+  }
+
+  samples = @samples.map(sample => sample.renumbered(new_positions))
+  Study { names: Frozen.of(names), depths: @depths, total: @total, samples }
+}
+
 // Subsamples each sample to exactly `depth` units, whatever happens to the others. Returns the new
 // study, and the names of the samples that have fewer units than that, in their order.
 pub fn Study.even_depth(

@@ -39,6 +39,11 @@ fn Sample.add_to(self, edit counts: [Int]) {
   for cell in @cells { counts[cell.position] += cell.count }
 }
 
+// Moves each cell to its category's new position. Those have to keep the cells in order.
+pub fn Sample.renumbered(self, new_positions: [Int]) -> Sample {
+  Sample { cells: @cells.map(cell => Cell { ..cell, position: new_positions[cell.position] }) }
+}
+
 // Picks `size` of the sample's units, with every set of them equally likely.
 pub fn Sample.pick(self, size: Int, edit rng: Rng) -> Sample {
   @with_counts(@picks(size, edit rng))

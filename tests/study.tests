@@ -56,6 +56,28 @@ test "a study's tables are ordinary ones, which can be drawn from and changed as
   }
 }
 
+test "dropping the empty categories leaves the rest in order" {
+  var rng = random.new(1)
+  trimmed = grid_of(three_sites().without_empty_categories())
+  expect trimmed.categories == ["a", "c", "d"] and trimmed.rows[1] == [1, 0, 2]
+
+  (deep, _) = three_sites().even_depth(9, :drop, edit rng)
+  soil = grid_of(deep.without_empty_categories())
+  expect soil.samples == ["soil"] and soil.categories == ["c", "d"]
+}
+
+test "dropping the empty categories changes no count" (samples: List<List<Sighting>>, seed: u64) {
+  var rng = random.new(seed)
+  study = from_tables(tables_of(samples, 20)).thin(each(0.0, 0.3, 1.0), edit rng)
+  whole = grid_of(study)
+  held = List.filled_by(whole.categories.size, at => at).filter(at => whole.pooled()[at] > 0)
+  expect grid_of(study.without_empty_categories()) == Grid {
+    samples: whole.samples,
+    categories: held.map(at => whole.categories[at]),
+    rows: whole.rows.map(row => held.map(at => row[at])),
+  }
+}
+
 test "a study's refusal says what was wrong" {
   (refusal, message) = each(
     (StudyRefusal.repeated_sample("gut"), "more than one sample is named gut"),
