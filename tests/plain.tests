@@ -163,3 +163,47 @@ fn by_rejection(
     if 2.0 * level.ln() <= ln_height(mode + offset) { return mode + offset }
   }
 }
+
+// A study has a row of counts for each sample.
+pub type Rows = List<List<Int>>
+
+// Subsamples each row to its size, in order. A row's zeros take no part in its draw.
+pub fn subsample_rows(rows: Rows, sizes: [Int], edit rng: Rng) -> Rows {
+  var drawn = copy rows
+  for at, size in sizes {
+    held = List.filled_by(rows[at].size, column => column).filter(column => rows[at][column] > 0)
+    picked = subsample(held.map(column => rows[at][column]), size, edit rng)
+    for cell, column in held { drawn[at][column] = picked[cell] }
+  }
+
+  drawn
+}
+
+pub fn even_depth(rows: Rows, depth: Int, keeps_shallow: Bool, edit rng: Rng) -> Rows {
+  kept = rows.filter(row => keeps_shallow or row.sum() >= depth)
+  subsample_rows(kept, kept.map(row => min(row.sum(), depth)), edit rng)
+}
+
+pub fn subsample_study(rows: Rows, size: Int, edit rng: Rng) -> Rows {
+  sizes = subsample(rows.map(row => row.sum()), size, edit rng)
+  subsample_rows(rows, sizes, edit rng)
+}
+
+pub fn thin_study(rows: Rows, probability: F64, edit rng: Rng) -> Rows {
+  size = binomial(rows.sum(row => row.sum()), probability, edit rng)
+  subsample_study(rows, size, edit rng)
+}
+
+pub fn split_study(rows: Rows, weights: [F64], edit rng: Rng) -> List<Rows> {
+  var parts = List<Rows>(), rest = copy rows
+  for sizes in split_by_weights(rows.map(row => row.sum()), weights, edit rng) {
+    part = subsample_rows(rest, sizes, edit rng)
+    for at, row in part {
+      for column, count in row { rest[at][column] -= count }
+    }
+
+    parts.push(part)
+  }
+
+  parts
+}
