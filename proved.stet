@@ -2,7 +2,7 @@
 // by name. This file is only here for its proofs, and the package's users can't import it.
 
 import random { Rng }
-import ./tallies { Tally, from_map, is_table }
+import ./tallies { IfShallow, Study, Tally, from_map, from_tables, is_table }
 
 pub fn look_up(counts: Map<Text, Int>, word: Text) -> Int? {
   claim if succeeds { result == counts.get(word) }
@@ -52,6 +52,47 @@ pub proof fn what_is_sum_of_means(a: Map<Text, Int>, b: Map<Text, Int>, whole: M
       and every at, count in whole.values() { a.values()[at] + b.values()[at] == count })
 }
 
+// What a study's `is_within`, `is_sum_of` and `holds_any` mean, for the counts that `get` finds.
+pub proof fn a_draw_never_has_more_in_a_sample(
+  part: Study<Text>,
+  whole: Study<Text>,
+  sample: Text,
+  word: Text,
+) {
+  require part.is_within(whole)
+  claim if part.get(sample, word) is some(taken) {
+    whole.get(sample, word) is some(held) and 0 <= taken <= held
+  }
+}
+
+pub proof fn parts_add_back_in_each_sample(
+  parts: [Study<Text>],
+  whole: Study<Text>,
+  sample: Text,
+  word: Text,
+) {
+  require whole.is_sum_of(parts)
+  claim parts.sum(part => part.get(sample, word) else 0) == (whole.get(sample, word) else 0)
+
+  whole.parts_add_back_by_name(parts, sample, word)
+}
+
+pub proof fn only_an_empty_category_is_dropped(study: Study<Text>, word: Text) {
+  claim study.holds_any(word) == ((study.pooled().get(word) else 0) > 0)
+}
+
+// The depths and the total that a study reports are those of the units that it really holds.
+pub proof fn the_depths_add_up(study: Study<Text>, sample: Text) {
+  claim if study.table_of(sample) is some(tally) { tally.counts.sum() == study.depths.get(sample) }
+  claim study.depths.counts.sum() == study.total
+}
+
+pub proof fn a_study_loses_no_category(tables: [(Text, Tally<Text>)], word: Text) {
+  claim if from_tables(tables) returns study {
+    study.categories().has(word) == any entry in tables { entry.1.categories().has(word) }
+  }
+}
+
 // Generic code is proved for the types that it's called with, so these make each call with Text.
 // A claim here would miss the calls after a refusal, so each call has its own.
 pub fn read_words(words: Tally<Text>, word: Text) {
@@ -72,4 +113,26 @@ pub fn draw_words(
   _ = words.split(sizes, edit rng)
   _ = words.split_evenly(number, edit rng)
   _ = words.split_by_weights(weights, edit rng)
+}
+
+pub fn make_study(tables: [(Text, Tally<Text>)]) { _ = from_tables(tables) }
+
+pub fn read_study(study: Study<Text>, sample: Text, word: Text) {
+  _ = (study.sample_names(), study.categories(), study.get(sample, word))
+  _ = (study.table_of(sample), study.non_empty(sample), study.pooled())
+  _ = study.without_empty_categories()
+}
+
+pub fn draw_from_study(
+  study: Study<Text>,
+  number: Int,
+  if_shallow: IfShallow,
+  chance: F64,
+  weights: [F64],
+  edit rng: Rng,
+) {
+  _ = study.even_depth(number, if_shallow, edit rng)
+  _ = study.subsample(number, edit rng)
+  _ = study.thin(chance, edit rng)
+  _ = study.split_by_weights(weights, edit rng)
 }
