@@ -118,7 +118,7 @@ pub fn draw_words(
 pub fn make_study(tables: [(Text, Tally<Text>)]) { _ = from_tables(tables) }
 
 pub fn read_study(study: Study<Text>, sample: Text, word: Text) {
-  _ = (study.sample_names(), study.categories(), study.get(sample, word))
+  _ = (study.sample_names(), study.categories(), study.depth_of(sample), study.get(sample, word))
   _ = (study.table_of(sample), study.non_empty(sample), study.pooled())
   _ = study.without_empty_categories()
 }

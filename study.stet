@@ -115,6 +115,14 @@ pub fn Study.sample_names(self) -> List<Text> { @depths.categories() }
 // Returns the categories in their order, including those that hold nothing.
 pub fn Study.categories(self) -> List<Category> { @names.keys() }
 
+// Returns how many units a sample holds, or none if there's no such sample.
+pub fn Study.depth_of(self, sample: Str) -> Int? {
+  claim never panics
+  claim result == @depths.get(sample)
+
+  count_at(@depths.counts, try @depths.names.position(sample))
+}
+
 // Returns how many units of a category a sample holds, or none if the study lacks either.
 pub fn Study.get(self, sample: Str, category: read Category) -> Int? {
   claim never panics
@@ -134,8 +142,7 @@ pub fn Study.table_of(self, sample: Str) -> Tally<Category>? {
       and every category in @categories() { tally.get(category) == @get(sample, category) }
   }
 
-  at = try @depths.names.position(sample)
-  @tally(sparse.pool(@samples[at..at + 1], @names.size), count_at(@depths.counts, at))
+  @tally((try @find(sample)).to_counts(@names.size), try @depth_of(sample))
 }
 
 // Returns just the categories that a sample has units of, with their counts, in the study's order.
@@ -160,7 +167,7 @@ pub fn Study.non_empty(self, sample: Str) -> List<(Category, Int)>? {
 
   found = try @find(sample)
   proof sparse.each_cell_is_alone(found.cells)
-  found.cells.map(cell => (@names.key_at(cell.position), cell.count))
+  found.cells.map(cell => (@category_at(cell.position), cell.count))
 }
 
 // Returns a table that adds up all of the samples.
@@ -196,7 +203,7 @@ pub fn Study.without_empty_categories(self) -> Study<Category> {
         and position == sparse.held_before(pooled, was)
     }
 
-    if count > 0 { names[@names.key_at(at)] = 0 }
+    if count > 0 { names[@category_at(at)] = 0 }
   }
 
   samples = sparse.close_gaps(@samples, pooled)
@@ -340,14 +347,25 @@ fn Study.pick(self, take depths: Tally<Text>, edit rng: Rng) -> Study<Category> 
         and drawn.is_within(whole)
     }
 
-    sample = @find(name) else panic("every name has a sample")
+    sample = @find(name) else panic("a draw names only the study's samples")
     samples.push(sample.pick(count_at(depths.counts, at), edit rng))
   }
 
   Study { names: @names, total: depths.total, depths, samples }
 }
 
-fn Study.find(self, sample: Str) -> read Sample? { @samples[try @depths.names.position(sample)] }
+// Study's claims rule out the panics in these two, which are here for the same reason as
+// count_at's.
+fn Study.find(self, sample: Str) -> read Sample? {
+  at = try @depths.names.position(sample)
+  if at >= @samples.size { panic("every name has a sample") }
+  @samples[at]
+}
+
+fn Study.category_at(self, position: Int) -> read Category {
+  if not (0 <= position < @names.size) { panic("every position has a category") }
+  @names.key_at(position)
+}
 
 fn Study.tally(self, take counts: List<Int>, total: Int) -> Tally<Category> {
   proved require counts.size == @names.size, is_table(counts), total == counts.sum()

@@ -1,8 +1,8 @@
 // The samples of a study. Each keeps only its non-zero counts, and knows a category by its position
 // among the study's.
 //
-// The indexes and sums of a study are here and not in generic code, where a user's release couldn't
-// prove their guards.
+// A study's arithmetic is here and not in generic code, where a user's release couldn't prove its
+// guards.
 
 part proofs/sparse
 
@@ -54,6 +54,17 @@ pub fn Sample.get(self, position: Int) -> Int {
   proof each_cell_is_alone(@cells)
   at = @cells.partition_point(cell => cell.position < position)
   if @cells.get(at) is some(cell) and cell.position == position { cell.count } else { 0 }
+}
+
+// Returns the sample's count of each of the categories, including the empty ones.
+pub fn Sample.to_counts(self, categories: Size) -> List<Int> {
+  proved require @fits(categories)
+  claim result.size == categories and are_counts(result) and result.sum() == @depth()
+  claim every position, count in result { count == @units(position) }
+
+  var counts = List.filled(categories, 0)
+  @add_to(edit counts)
+  counts
 }
 
 // Returns how many units the samples hold between them, in each of the categories.

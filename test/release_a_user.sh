@@ -14,7 +14,7 @@ stet add "$package" local/tallies
 
 cat > src/main.stet <<'END'
 import random { Rng }
-import local/tallies { Tally }
+import local/tallies { IfShallow, Study, Tally }
 
 data Gene { name: Text }
 
@@ -27,6 +27,27 @@ fn draw<Category: Key + Copy + Owned>(tally: Tally<Category>, edit rng: Rng) {
   drawn.append(tally.split_by_weights([1.0, 2.0], edit rng))
   for counts in drawn.map(Tally.to_map) { Console.print("{counts.values()}") }
   Console.print("{tally.categories().filter_map(category => tally.get(category))}")
+}
+
+fn draw_study<Category: Key + Copy + Owned>(tally: Tally<Category>, edit rng: Rng) {
+  study = tallies.from_tables([("all", tally), ("one", tally.subsample(1, edit rng))])
+  var drawn = study.split_by_weights([1.0, 2.0], edit rng)
+  drawn.push(study.even_depth(2, :drop, edit rng).0.without_empty_categories())
+  drawn.push(study.subsample(2, edit rng))
+  drawn.push(study.thin(0.5, edit rng))
+  for part in drawn {
+    Console.print("{part.sample_names()} {part.pooled().counts}")
+    Console.print("{part.categories().filter_map(category => part.get("all", category))}")
+    if part.table_of("all") is some(all) { Console.print("{all.counts}") }
+    if part.non_empty("all") is some(entries) { Console.print("{entries.size}") }
+  }
+}
+
+fn rarefy(study: Study<Gene>, edit rng: Rng) -> Study<Gene> {
+  claim succeeds and result.is_within(study)
+  claim succeeds and every name in result.sample_names() { result.depths.get(name) == 10 }
+
+  study.even_depth(10, :drop, edit rng).0
 }
 
 fn hold_out(genes: Tally<Gene>, edit rng: Rng) -> List<Tally<Gene>> {
@@ -70,6 +91,32 @@ pub fn make(call: Call, words: Tally<Text>, edit rng: Rng) {
   }
 }
 
+pub type StudyCall =
+  | from_tables(List<(Text, Tally<Text>)>)
+  | look_up(Text, Text)
+  | without_empty_categories
+  | even_depth(Int, IfShallow)
+  | subsample(Int)
+  | thin(F64)
+  | split_by_weights(List<F64>)
+
+pub fn make_of_study(call: StudyCall, study: Study<Text>, edit rng: Rng) {
+  claim never panics except ["deep recursion"]
+
+  match call {
+    :from_tables(tables) => _ = tallies.from_tables(tables)
+    :look_up(sample, word) => {
+      _ = (study.sample_names(), study.categories(), study.depth_of(sample), study.get(sample, word))
+      _ = (study.table_of(sample), study.non_empty(sample), study.pooled())
+    }
+    :without_empty_categories => _ = study.without_empty_categories()
+    :even_depth(depth, if_shallow) => _ = study.even_depth(depth, if_shallow, edit rng)
+    :subsample(size) => _ = study.subsample(size, edit rng)
+    :thin(probability) => _ = study.thin(probability, edit rng)
+    :split_by_weights(weights) => _ = study.split_by_weights(weights, edit rng)
+  }
+}
+
 fn votes_of(yes: u8, no: u8) -> Map<Text, Int> {
   var votes = Map<Text, Int>()
   votes["yes"] = yes
@@ -91,6 +138,9 @@ fn main() {
   draw(tallies.from_counts([4, 0, 9]), edit rng)
   draw(tallies.from_map(poll(votes_of(9, 7), 10, edit rng)), edit rng)
   draw(hold_out(genes, edit rng)[0], edit rng)
+  draw_study(genes, edit rng)
+  draw_study(tallies.from_map(votes_of(9, 7)), edit rng)
+  draw(rarefy(tallies.from_tables([("liver", genes)]), edit rng).pooled(), edit rng)
 }
 END
 

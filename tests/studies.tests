@@ -76,6 +76,7 @@ pub fn grid_of(study: Study<Text>) -> Grid {
 
   for at, name in samples {
     expect study.table_of(name) is some(tally) and is_table_of(tally, categories, rows[at])
+    expect study.depth_of(name) == rows[at].sum()
     entries = List.filled_by(categories.size, column => (categories[column], rows[at][column]))
     expect study.non_empty(name) == entries.filter(((_, count)) => count != 0)
   }

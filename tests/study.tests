@@ -8,7 +8,7 @@ test "a study lines its tables up by name" {
   expect study.sample_names() == ["gut", "skin", "soil"]
   expect study.categories() == ["a", "b", "c", "d", "e"]
   expect grid_of(study).rows == [[5, 0, 3, 0, 0], [1, 0, 0, 2, 0], [0, 0, 4, 6, 0]]
-  expect study.depths.counts == [8, 3, 10] and study.depths.get("skin") == 3
+  expect study.depths.counts == [8, 3, 10] and study.depth_of("skin") == 3
   expect study.pooled().counts == [6, 0, 7, 8, 0] and study.total == 21
   expect study.non_empty("skin") == [("a", 1), ("d", 2)] and study.get("skin", "c") == 0
 }
@@ -17,7 +17,7 @@ test "an unknown sample or category gives none" {
   study = three_sites()
   expect study.get("skin", "z") is none and study.get("lake", "a") is none
   expect study.table_of("lake") is none and study.non_empty("lake") is none
-  expect study.depths.get("lake") is none
+  expect study.depth_of("lake") is none and study.depths.get("lake") is none
 }
 
 test "a study holds exactly what its tables did" (samples: List<List<Sighting>>) {
