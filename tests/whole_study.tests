@@ -1,6 +1,6 @@
 import random
 import tallies { Study, from_tables }
-import ../sampling/fairness { follows }
+import ../sampling/fairness { follows, follows_bell }
 import ./by_hand { every_deal }
 import ./inputs { Amount }
 import ./studies { Grid, Sighting, counts_of, grid_of, tables_of, tally_of, three_sites }
@@ -109,4 +109,26 @@ test "a study's split is as likely as one that sends each unit by hand" {
   (study, weights) = (six_units(), [5.0, 0.0, 1.0, 2.0])
   outcomes = every_deal(counts_of(study), weights, piles => some(piles))
   expect follows(outcomes, (edit rng) => study.split_by_weights(weights, edit rng).map(counts_of))
+}
+
+// Drawing the depths first mustn't narrow or widen the spread of one sample's count of a category.
+test "a huge study's draws spread as those of one table's units do" {
+  quarter = 1 << 60
+  halves = tally_of([("a", quarter), ("b", quarter)])
+  study = from_tables([("x", halves), ("y", halves)])
+  expect follows_bell(quarter / 2, F64(quarter) * 3.0 / 16.0, (edit rng) => {
+    counts_of(study.subsample(2 * quarter, edit rng))[2]
+  })
+
+  expect follows_bell(quarter / 4, F64(quarter) * 3.0 / 16.0, (edit rng) => {
+    counts_of(study.thin(0.25, edit rng))[2]
+  })
+
+  expect follows_bell(quarter / 4, F64(quarter) * 3.0 / 16.0, (edit rng) => {
+    counts_of(study.split_by_weights([1.0, 1.0, 2.0], edit rng)[1])[2]
+  })
+
+  expect follows_bell(quarter / 2, F64(quarter) / 8.0, (edit rng) => {
+    counts_of(study.even_depth(quarter, :refuse, edit rng).0)[2]
+  })
 }
