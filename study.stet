@@ -412,10 +412,6 @@ pub proof fn Study.parts_add_back_by_name(
     prove every part in parts {
       part.get(sample, category) == part.samples[at].units(position)
     }
-
-    prove parts.sum(part => part.get(sample, category) else 0) == units_between(parts, at, position)
-  } else {
-    prove every part in parts { part.get(sample, category) is none }
   }
 }
 

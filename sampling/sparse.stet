@@ -51,7 +51,6 @@ pub fn Sample.of(positions: [Int], counts: [Int]) -> Sample {
 pub fn Sample.get(self, position: Int) -> Int {
   claim result == @units(position)
 
-  proof each_cell_is_alone(@cells)
   at = @cells.partition_point(cell => cell.position < position)
   if @cells.get(at) is some(cell) and cell.position == position { cell.count } else { 0 }
 }
@@ -77,8 +76,6 @@ pub fn pool(samples: [Sample], categories: Size) -> List<Int> {
 
   var counts = List.filled(categories, 0)
   for done, sample in samples {
-    invariant counts.size == categories and every count in counts { count >= 0 }
-    invariant counts.sum() == samples[..done].sum(each => each.depth())
     invariant every position, count in counts {
       count == samples[..done].sum(each => each.units(position))
     }
@@ -143,7 +140,6 @@ fn Sample.renumbered(self, new_positions: [Int]) -> Sample {
     if every cell in @cells { new_positions[cell.position] < end } { result.fits(end) }
   }
 
-  proof each_cell_is_alone(@cells)
   Sample { cells: @cells.map(cell => Cell { ..cell, position: new_positions[cell.position] }) }
 }
 
@@ -165,16 +161,7 @@ pub fn take_out(edit samples: [Sample], sizes: [Int], edit rng: Rng) -> List<Sam
   }
 
   var taken = List<Sample>()
-  for at, size in sizes {
-    invariant taken.size == at
-    invariant every done, part in taken {
-      part.depth() == sizes[done] and (old samples)[done].is_divided_into(part, samples[done])
-    }
-
-    invariant every later in at..samples.size { identical(samples[later], (old samples)[later]) }
-
-    taken.push(samples[at].take_out(size, edit rng))
-  }
+  for at, size in sizes { taken.push(samples[at].take_out(size, edit rng)) }
 
   taken
 }
@@ -208,12 +195,10 @@ fn Sample.with_counts(self, counts: [Int]) -> Sample {
   claim every at, cell in @cells { result.units(cell.position) == counts[at] }
   claim every position: Int { @units(position) > 0 or result.units(position) == 0 }
 
-  proof each_cell_is_alone(@cells)
   var cells = List<Cell>()
   cells.reserve_exact(counts.count(count => count > 0))
   for at, cell in @cells {
     invariant depth_of(cells) == counts[..at].sum() <= depth_of(@cells[..at])
-    invariant are_in_order(cells)
     invariant every kept in cells {
       kept.count > 0 and at > 0 and 0 <= kept.position <= @cells[at - 1].position
     }
