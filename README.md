@@ -1,6 +1,6 @@
 # tallies
 
-A Stet package that subsamples, thins and splits tables of counts, such as words, votes or genes. It never lists the units, so its time depends on the number of categories even when they hold billions.
+A Stet package that subsamples, thins and splits tables of counts, such as words, votes or genes. It never lists the units, so its time depends on the number of categories even when they hold billions. It also lines up many tables as a [study](#studies), and brings them to one depth.
 
 Add it to your project with `stet add PATH/TO/THIS/FOLDER local/tallies`, and then:
 
@@ -36,7 +36,84 @@ demo/main.stet shows more. Build and run it with `stet build demo/main.stet -o t
 | `split_by_weights(weights, edit rng)` | A part for each weight, such as `[0.8, 0.2]`. Each unit goes to one by chance, so the sizes vary. |
 | `ladder(sizes, edit rng)` | A subsample of each size, largest first, each drawn from the one above it. |
 
-A draw leaves the original alone, and its tables have all of the original's categories, in the same order. A negative count, or a request that can't be met, fails with a `Refusal` that says why. The generator is `random`'s, which isn't for draws that have to be unpredictable.
+A draw leaves the original alone, and its tables have all of the original's categories, in the same order. A negative count, or a request that can't be met, fails with a `Refusal` that says why. A seed keeps its draws from version to version. The generator is `random`'s, which isn't for draws that have to be unpredictable.
+
+## Studies
+
+A `Study` holds many named samples, which each have a few of the categories. This program, demo/study.stet, makes one, brings it to an even depth, drops its empty categories, splits it and reads the parts.
+
+```stet
+import random
+import local/tallies { Study, Tally }
+
+fn species(counts: [(Text, Int)]) -> Tally<Text> { tallies.from_map(Map.of_pairs(counts)) }
+
+fn show(title: Str, study: Study<Text>) {
+  Console.print("{title}: {study.categories().join(", ")}")
+  for sample in study.sample_names() {
+    counts = study.non_empty(sample) else panic("the study has its own samples")
+    Console.print("  {sample}: {counts.map(((name, count)) => "{count} {name}").join(", ")}")
+  }
+}
+
+fn main() {
+  study = tallies.from_tables([
+    ("pond", species([("newt", 5000), ("heron", 0), ("frog", 3000)])),
+    ("ditch", species([("vole", 20), ("newt", 10)])),
+    ("marsh", species([("frog", 4000), ("snipe", 6000)])),
+  ])
+
+  show("As counted", study)
+
+  var rng = random.new(2027)
+  (even, shallow) = study.even_depth(1000, :drop, edit rng)
+  Console.print("Too shallow: {shallow.join(", ")}")
+
+  parts = even.without_empty_categories().split_by_weights([4.0, 1.0], edit rng)
+  show("Training", parts[0])
+  show("Held out", parts[1])
+  Console.print("Held out in all: {parts[1].pooled().counts}")
+}
+```
+
+```text
+As counted: newt, heron, frog, vole, snipe
+  pond: 5000 newt, 3000 frog
+  ditch: 10 newt, 20 vole
+  marsh: 4000 frog, 6000 snipe
+Too shallow: ditch
+Training: newt, frog, snipe
+  pond: 481 newt, 321 frog
+  marsh: 323 frog, 475 snipe
+Held out: newt, frog, snipe
+  pond: 121 newt, 77 frog
+  marsh: 92 frog, 110 snipe
+Held out in all: [121, 169, 110]
+```
+
+`from_tables` takes a name and a table for each sample, in order. It matches categories by name, and the study has them all, even empty ones, in the order that they first appear. A sample holds 0 of any that its table lacked. A repeated name, or a grand total above 2^63 - 1, fails with a `StudyRefusal`.
+
+| To read | Call |
+|-|-|
+| The names, in order | `sample_names()`, `categories()` |
+| The grand total | `.total` |
+| A sample's total, which is its depth | `depth_of(sample)`, or `.depths` for a table of them all |
+| One count | `get(sample, category)` |
+| A sample as a table, with all of the study's categories | `table_of(sample)` |
+| Just a sample's non-empty categories and their counts, in the study's order | `non_empty(sample)` |
+| A table that adds up all of the samples | `pooled()` |
+
+An unknown sample or category gives none. Like a table, a study has no `==`, so compare two by their names and each sample's `non_empty`.
+
+| Call | What it returns |
+|-|-|
+| `even_depth(depth, if_shallow, edit rng)` | A study whose samples are each subsampled to exactly `depth`, independently, and the names of the shallow samples, in order. |
+| `subsample(size, edit rng)`, `thin(probability, edit rng)`, `split_by_weights(weights, edit rng)` | Studies that are drawn as if all of the units were one table's, so depths vary. These have a table's rules, and fail with its `Refusal`. |
+| `without_empty_categories()` | The study without the categories that no sample has a unit of. |
+
+A sample is shallow if it has fewer units than `depth`, and `if_shallow` says what happens then. `:refuse` fails with a `StudyRefusal` that gives the first shallow sample and its depth, `:drop` leaves the sample out, and `:keep` keeps it whole. A negative depth is always refused.
+
+A draw leaves the original alone, and keeps all of its categories and samples in order, even empty ones, except for the shallow samples that were dropped.
 
 ## Speed
 
@@ -60,6 +137,8 @@ bench/jobs.stet times three whole jobs. Run it with `stet build bench/jobs.stet 
 
 `from_map` copies no names if you don't use the map again, and `to_map()` copies none if no other table still shares them and you don't use this one again. In a server's request, a pool task or an isolated task, `to_map()` may copy them anyway.
 
+A study keeps only its non-zero counts, at 16 bytes each, and shares its categories with the studies that are drawn from it. So its memory, and the time for each study that's drawn, grow with its samples plus its categories plus its non-zero counts. `non_empty` costs only as much as it returns, while `table_of` has to fill in every category. test/large_study.stet makes 5,000 tables, each with 500 of 200,000 categories, and takes them through the steps of the program above in about a second and 410 MB, with the input.
+
 ## What's proved
 
 These hold for every table and every seed, whenever a call returns.
@@ -73,19 +152,30 @@ These hold for every table and every seed, whenever a call returns.
 - Each table that's drawn takes at most two hypergeometric draws for each category, however many units they hold. A thinning adds at most one binomial draw, and a split by weights one for each weight. Nothing else takes numbers from the generator.
 - No call panics, whatever its arguments.
 
-For claims of your own, `part.is_within(whole)` and `whole.is_sum_of(parts)` compare just the categories, in order, and their counts. The tables needn't have been drawn from one another. A function that calls the package can `claim never panics except ["deep recursion"]`, but a file that says `must not panic` can't use it.
+And these hold for every study.
+
+- A study has its tables' names in their order, their categories in order of first appearance, and exactly their counts. The depths, the total, `table_of`, `non_empty` and `pooled` all agree with `get`.
+- A draw keeps the categories, and never takes more than a sample holds of one. A subsample, a thinning and each part of a split keep all of the samples, in order.
+- A subsample has exactly its size. A split's parts add back in every sample and category, and a weight of 0 gives an empty part.
+- After an even depth, every sample that wasn't shallow has exactly that depth. Exactly the shallow ones are reported, in order. They're left out if they were to be dropped, and keep their depth if they were to be kept.
+- `without_empty_categories` drops exactly the categories that no sample has a unit of, and the rest keep their order and counts.
+- A study or a request is refused exactly when it's invalid, or has a shallow sample that was to be refused, and a refusal uses no random numbers.
+- No call panics, whatever its arguments.
+
+For claims of your own, `part.is_within(whole)` and `whole.is_sum_of(parts)` compare just the categories, in order, and their counts. The tables needn't have been drawn from one another. Studies have both too, and compare sample by sample. A function that calls the package can `claim never panics except ["deep recursion"]`, but a file that says `must not panic` can't use it.
 
 Where the proofs stop:
 
 - They're checked for categories of Text. Other types run the same code.
 - A hypergeometric or binomial draw tries until it succeeds, so it isn't proved to end, and no proof limits a call's time.
-- They don't cover running out of stack or memory. Each recursion halves a list, so it stays shallow. Nothing limits the number of parts or rungs, so asking for too many isn't refused, and ends the program when its memory runs out.
+- They don't cover running out of stack or memory. Each recursion halves a list, so it stays shallow. Nothing limits the number of parts or rungs, of a table or a study, so asking for too many isn't refused, and ends the program when its memory runs out.
 
 ## What's only tested
 
-- **Fairness.** Every kind of draw is compared with a model that lists every way to deal a small table's units. Larger draws, up to 2^63 - 1 units, are compared with exact chances or a bell curve. The chance that's given to each count is checked directly too, against exact ratios or, in the widest peaks, Stirling's series. Chances are worked out in 64-bit floats, so they're subject to rounding.
+- **Fairness.** Every kind of draw is compared with a model that lists every way to deal a small table's or study's units. That includes the independence of an even depth's samples. Larger draws, up to 2^63 - 1 units, are compared with exact chances or a bell curve. The chance that's given to each count is checked directly too, against exact ratios or, in the widest peaks, Stirling's series. Chances are worked out in 64-bit floats, so they're subject to rounding.
 - **That the shortcuts change no draw.** Most tries are settled by quick bounds. Their limits are derived by hand for wide peaks, in sampling/squeeze.stet, and otherwise measured. They're checked against exact chances up to a mean of 10 billion, past which they aren't used, and by tries that are aimed at the close cases.
-- **That a seed keeps its draws.** Every kind of draw is compared with a plain version, which shares only its logarithms with the package, and with digests of what the first release drew.
+- **That a seed keeps its draws.** Every kind of draw is compared with a plain version, which shares only its logarithms with the package, and with digests of what it drew in the first version that had it.
 - **Time.** Tests limit the average tries of a draw, and the random numbers that a call uses for each category. test/time.stet times every kind of draw on six patterns of counts, up to the largest, and fails if one takes 40 times as long as it does on small counts.
+- **A study's cost.** test/large_study.stet fails if its job takes 10 seconds or 1 GB. test/study_cost.stet puts a time limit on 300,000 samples of 900,000 categories with the largest total, and on reading a few units that were drawn from a million categories.
 - **That a program which imports the package can be released,** with claims of its own. test/release_a_user.sh releases one.
-- Which `Refusal` an invalid request gets, and its message.
+- Which `Refusal` or `StudyRefusal` an invalid request gets, such as which shallow sample it names, and its message.
