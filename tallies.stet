@@ -62,6 +62,16 @@ pub Refusal is Shown {
   }
 }
 
+// The first rung that keeps a list of tables from being a ladder. Its position counts from 0.
+pub data BadRung { position: Int }
+
+pub BadRung is Shown {
+  fn text(self) -> Text {
+    "the rung at position {@position} has to have the same categories as the table above it, "
+      + "in the same order, and no more of any"
+  }
+}
+
 // Makes a table whose categories are the map's keys, in the map's order.
 pub fn from_map<Category: Key + Copy + Owned>(take counts: Map<Category, Int>) -> Tally<Category>
     fails Refusal {
@@ -183,6 +193,32 @@ pub fn Tally.ladder(self, sizes: [Int], edit rng: Rng) -> List<Tally<Category>> 
   rungs
 }
 
+// Returns a ladder of this table with one more rung, which goes after any that are as large. The
+// rungs may have been made afresh from saved counts. The result is as likely as a ladder that was
+// drawn with all of its sizes at once.
+pub fn Tally.add_rung(
+  self,
+  take rungs: List<Tally<Category>>,
+  size: Int,
+  edit rng: Rng,
+) -> List<Tally<Category>> fails Refusal | BadRung {
+  @check_size(size)
+  for at, rung in rungs {
+    if not @above(rungs, at).contains(rung) { fail BadRung { position: at } }
+  }
+
+  place = rungs.find_where(rung => rung.total < size) else rungs.size
+  above = @above(rungs, place)
+  added = if rungs.get(place) is some(below) {
+    above.pick_around(below, size, edit rng)
+  } else {
+    above.pick(size, edit rng)
+  }
+
+  rungs.insert(place, added)
+  rungs
+}
+
 // Deals every unit into parts of exactly these sizes, which have to add up to the total. Every such
 // deal is equally likely.
 pub fn Tally.split(self, sizes: [Int], edit rng: Rng) -> List<Tally<Category>> fails Refusal {
@@ -271,6 +307,29 @@ fn Tally.pick(self, size: Int, edit rng: Rng) -> Tally<Category> {
 
   (counts, tree) = subtotals.pick(@counts, @tree, @total, size, edit rng)
   Tally { names: @names, counts, total: size, tree }
+}
+
+// Picks `size` units that include all of `core`'s, by choosing which of the others to leave out.
+fn Tally.pick_around(self, core: Tally<Category>, size: Int, edit rng: Rng) -> Tally<Category> {
+  proved require core.is_within(self), core.total <= size <= @total
+
+  var others = self, kept = self
+  others.remove(core)
+  kept.remove(others.pick(units_left(@total, size), edit rng))
+  kept
+}
+
+// Returns the table that's just above this position, in a ladder of this one.
+fn Tally.above(self, rungs: [Tally<Category>], at: Size) -> read Tally<Category> {
+  if rungs.get(at - 1) is some(rung) { rung } else { self }
+}
+
+// Whether `part` has this table's categories, in the same order, and no more of any.
+fn Tally.contains(self, part: Tally<Category>) -> Bool {
+  part.names.size == @names.size and @names.size.all_below(at => {
+    part.names.key_at(at) == @names.key_at(at)
+      and count_at(part.counts, at) <= count_at(@counts, at)
+  })
 }
 
 // Picks each part from the units that the earlier ones left. The last part is all that remains.
