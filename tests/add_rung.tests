@@ -1,5 +1,7 @@
 import random
 import tallies { BadRung, Tally }
+import ../sampling/fairness { follows, follows_bell }
+import ./by_hand { Piles, every_deal }
 import ./inputs { Amount, is_contained, table_of }
 import ./studies { tally_of }
 
@@ -54,6 +56,47 @@ test "a rung between two others contains the lower one, even if few draws would"
   whole = saved([1_000_000, 3])
   rungs = whole.add_rung([saved([900_000, 3]), saved([0, 3])], 4, edit rng)
   expect rungs[1].counts == [1, 3]
+}
+
+test "a rung at the bottom is a fair subsample of the one above it" {
+  chances = Map<List<Int>, F64>.of_pairs([([2, 0, 0, 0], 1.0), ([1, 0, 1, 0], 2.0)])
+  expect follows(chances, (edit rng) => original().add_rung(six_and_three(), 2, edit rng)[2].counts)
+}
+
+test "a ladder's first rung is a fair subsample of the original" {
+  chances = Map<List<List<Int>>, F64>.of_pairs([
+    ([[1, 0, 0, 0]], 5.0),
+    ([[0, 0, 1, 0]], 3.0),
+    ([[0, 0, 0, 1]], 2.0),
+  ])
+
+  expect follows(chances, (edit rng) => {
+    original().add_rung([], 1, edit rng).map(rung => rung.counts)
+  })
+}
+
+// Each unit goes to the pile of the lowest rung that it reaches, or to the last if it reaches none.
+fn rungs_of_five_three_and_one(piles: Piles) -> Piles? {
+  if piles.map(pile => pile.sum()) != [1, 2, 2, 2] { return none }
+  List.filled_by(3, rung => List.filled_by(3, at => piles[..3 - rung].sum(pile => pile[at])))
+}
+
+test "a ladder is as likely as one that's picked by hand, whichever rung was added" {
+  whole = tallies.from_counts([3, 1, 3])
+  weights = every_deal(whole.counts, [1.0, 1.0, 1.0, 1.0], rungs_of_five_three_and_one)
+  size = each(5, 3, 1)
+  expect follows(weights, (edit rng) => {
+    rungs = whole.ladder([5, 3, 1].filter(other => other != size), edit rng)
+    whole.add_rung(rungs, size, edit rng).map(rung => rung.counts)
+  })
+}
+
+test "a rung between two huge ones is a fair subsample of the original, with the right spread" {
+  whole = tallies.from_counts([1 << 60, 3 << 60])
+  variance = F64(1 << 60) * 0.25 * 0.75 * 0.75
+  expect follows_bell(1 << 58, variance, (edit rng) => {
+    whole.add_rung(whole.ladder([3 << 60, 1 << 59], edit rng), 1 << 60, edit rng)[1].counts[0]
+  })
 }
 
 test "a rung can be added to a ladder of the largest table, or of one with no categories" {

@@ -27,6 +27,17 @@ pub fn ladder(counts: [Int], sizes: [Int], edit rng: Rng) -> List<List<Int>> {
   rungs
 }
 
+// Above another rung, the draw is of the units to leave out, from those that the lower one lacks.
+pub fn add_rung(counts: [Int], rungs: [List<Int>], size: Int, edit rng: Rng) -> List<List<Int>> {
+  higher = rungs.filter(rung => rung.sum() >= size)
+  lower = rungs.filter(rung => rung.sum() < size)
+  above = higher.last() else copy counts
+  below = lower.first() else return higher + [subsample(above, size, edit rng)]
+  between = List.filled_by(counts.size, at => above[at] - below[at])
+  left_out = subsample(between, above.sum() - size, edit rng)
+  higher + [List.filled_by(counts.size, at => above[at] - left_out[at])] + lower
+}
+
 pub fn split(counts: [Int], sizes: [Int], edit rng: Rng) -> List<List<Int>> {
   var parts = List<List<Int>>(), rest = copy counts
   for size in sizes {

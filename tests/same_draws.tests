@@ -23,8 +23,20 @@ fn draws_plainly(whole: Tally<Int>, size: Int, seed: u64) -> Bool {
     and whole.split_evenly(3, edit rng).map(part => part.counts)
       == plain.split_evenly(whole.counts, 3, edit again)
     and rng.stand_in() == again.stand_in()
+    and adds_rungs_plainly(whole, [size / 2, size / 50, size, size / 3, size / 5, size / 2], seed)
     and thins_plainly(whole, F64(size) / F64(max(whole.total, 1)), seed)
     and splits_plainly(whole, [F64(size), 1.0, F64(whole.total - size)], seed)
+}
+
+fn adds_rungs_plainly(whole: Tally<Int>, sizes: [Int], seed: u64) -> Bool {
+  var rng = random.new(seed), again = random.new(seed)
+  var rungs = List<Tally<Int>>(), plain_rungs = List<List<Int>>()
+  for size in sizes {
+    rungs = whole.add_rung(rungs, size, edit rng)
+    plain_rungs = plain.add_rung(whole.counts, plain_rungs, size, edit again)
+  }
+
+  rungs.map(rung => rung.counts) == plain_rungs and rng.stand_in() == again.stand_in()
 }
 
 fn thins_plainly(whole: Tally<Int>, probability: F64, seed: u64) -> Bool {
@@ -38,6 +50,19 @@ fn splits_plainly(whole: Tally<Int>, weights: [F64], seed: u64) -> Bool {
   whole.split_by_weights(weights, edit rng).map(part => part.counts)
       == plain.split_by_weights(whole.counts, weights, edit again)
     and rng.stand_in() == again.stand_in()
+}
+
+test "rungs that are added at the bottom are those that a ladder draws" (
+  amounts: List<Amount>,
+  wanted: List<Amount>,
+  seed: u64,
+) {
+  var rng = random.new(seed), again = random.new(seed), rungs = List<Tally<Int>>()
+  whole = table_of(amounts)
+  sizes = wanted.map(amount => amount.up_to(whole.total)).sorted().reversed()
+  for size in sizes { rungs = whole.add_rung(rungs, size, edit rng) }
+  expect rungs.map(rung => rung.counts) == whole.ladder(sizes, edit again).map(rung => rung.counts)
+  expect rng.stand_in() == again.stand_in()
 }
 
 test "any probability thins plainly" (amounts: List<Amount>, amount: Amount, seed: u64) {
@@ -124,7 +149,7 @@ test "votes draw plainly" {
 }
 
 // The package and the plain way could be changed together, so the numbers in the tests below were
-// taken from the package as it was before it was tuned.
+// taken from the package as it was before it was tuned, or when a later call was added.
 test "a seed draws what it did in the first release" {
   var rng = random.new(1), counts = List.filled_by(3000, rank => 4_000_000_000 / (rank + 1).pow(3))
   rng.shuffle(edit counts)
@@ -137,7 +162,7 @@ test "a seed draws what it did in the first release" {
     == [5210112679989, 651300826613, 651180280923, 65130278623, 2708949294837, 135511297]
 }
 
-type Call = subsample | ladder | split | split_evenly | thin | split_by_weights
+type Call = subsample | ladder | add_rung | split | split_evenly | thin | split_by_weights
 
 // Returns a digest of what a call draws from 1,000 tables of every magnitude, and of the state that
 // it leaves each generator in.
@@ -150,6 +175,10 @@ fn digest_of(call: Call) -> u64 {
     drawn: List<Tally<Int>> = match call {
       :subsample => [whole.subsample(size, edit rng)]
       :ladder => whole.ladder([size, size / 7], edit rng)
+      :add_rung => {
+        rungs = whole.ladder([size / 2, size / 7], edit rng)
+        whole.add_rung(rungs, size >> (seed % 4), edit rng)
+      }
       :split => whole.split([whole.total - size, size], edit rng)
       :split_evenly => whole.split_evenly(1 + seed % 4, edit rng)
       :thin => [whole.thin(chance, edit rng)]
@@ -166,6 +195,7 @@ fn digest_of(call: Call) -> u64 {
 test digest_of {
   :subsample        => 0x5795_a467_bc9f_a9d0
   :ladder           => 0x4c2a_bde5_d66d_968e
+  :add_rung         => 0x7257_30d7_862b_994d
   :split            => 0xebba_5a0d_4a6d_7608
   :split_evenly     => 0x9e23_f13d_fde2_186a
   :thin             => 0xdec8_b773_7073_06af
