@@ -34,6 +34,13 @@ fn main() {
   rungs = whole.ladder([half, 5_000_000_000, 1000], edit rng)
   insist("rungs are nested", is_contained(rungs[1], rungs[0]) and is_contained(rungs[2], rungs[1]))
 
+  longer = whole.add_rung(rungs, half + half / 2, edit rng)
+  insist("an added rung has its size", longer[0].counts.sum() == half + half / 2)
+  insist(
+    "an added rung is nested",
+    is_contained(longer[0], whole) and is_contained(rungs[0], longer[0]),
+  )
+
   insist("exact parts add back", adds_back(whole.split([half, 1, half], edit rng), whole))
   insist("even parts add back", adds_back(whole.split_evenly(3, edit rng), whole))
   insist("weighted parts add back", adds_back(whole.split_by_weights([8.0, 2.0], edit rng), whole))

@@ -14,7 +14,16 @@ const runs = 10
 
 const categories_per_run = 4000
 
-type Call = subsample | nearly_all | ladder | split | split_evenly | thin | split_by_weights
+type Call =
+  | subsample
+  | nearly_all
+  | ladder
+  | add_rung
+  | split
+  | split_evenly
+  | thin
+  | split_by_weights
+
 type Pattern = equal | falling | one_giant | alternating | mostly_empty | every_magnitude
 
 data TooSlow { call: Call, pattern: Pattern, categories: Int, largest: Int, limit: Duration }
@@ -36,6 +45,7 @@ fn draw(call: Call, whole: Tally<Int>, edit rng: Rng) -> List<Tally<Int>> {
     :subsample => [whole.subsample(total / 2, edit rng)]
     :nearly_all => [whole.subsample(total - total / 1000, edit rng)]
     :ladder => whole.ladder([total / 3, total / 1000, total / 1_000_000_000], edit rng)
+    :add_rung => whole.add_rung(whole.ladder([total / 10], edit rng), total / 2, edit rng)
     :split => whole.split([total / 10, total - total / 10], edit rng)
     :split_evenly => whole.split_evenly(3, edit rng)
     :thin => [whole.thin(0.3, edit rng)]
