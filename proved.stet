@@ -115,6 +115,18 @@ pub fn draw_words(
   _ = words.split_by_weights(weights, edit rng)
 }
 
+pub fn add_rung_of_words(words: Tally<Text>, rungs: [Tally<Text>], size: Int, edit rng: Rng) {
+  _ = words.add_rung(rungs, size, edit rng)
+}
+
+// Whatever `ladder` draws can be added to.
+pub fn add_to_drawn_ladder(words: Tally<Text>, sizes: [Int], size: Int, edit rng: Rng) {
+  claim if 0 <= size <= words.total { succeeds }
+
+  rungs = words.ladder(sizes, edit rng) catch _ { return }
+  _ = words.add_rung(rungs, size, edit rng)
+}
+
 pub fn make_study(tables: [(Text, Tally<Text>)]) { _ = from_tables(tables) }
 
 pub fn read_study(study: Study<Text>, sample: Text, word: Text) {

@@ -202,12 +202,47 @@ pub fn Tally.add_rung(
   size: Int,
   edit rng: Rng,
 ) -> List<Tally<Category>> fails Refusal | BadRung {
+  spec given = old rungs
+  spec as_large = given.count(rung => rung.total >= size)
+
+  claim never panics except ["deep recursion"]
+  claim succeeds == (0 <= size <= @total and @has_ladder(given))
+  claim if fails BadRung(bad) {
+    0 <= bad.position < given.size
+      and @has_ladder(given[..bad.position])
+      and not @has_ladder(given[..bad.position + 1])
+  }
+
+  claim if fails { identical(rng, old rng) }
+  claim draws_made() <= 2 * @counts.size
+  claim never uses Rng.next except [quick.draw, quick.is_left]
+  claim if succeeds { result.size == given.size + 1 and @has_ladder(result) }
+  claim if succeeds {
+    result[as_large].total == size and result[as_large].is_within(self)
+  }
+
+  claim if succeeds {
+    every at, rung in given {
+      identical(result[if at < as_large { at } else { at + 1 }], rung)
+    }
+  }
+
   @check_size(size)
   for at, rung in rungs {
+    invariant @has_ladder(rungs[..at])
+    invariant every done in 0..at { rungs[done].is_within(self) }
+    invariant every done in 0..at {
+      every higher in 0..done { rungs[done].total <= rungs[higher].total }
+    }
+
     if not @above(rungs, at).contains(rung) { fail BadRung { position: at } }
   }
 
   place = rungs.find_where(rung => rung.total < size) else rungs.size
+  prove every at, rung in rungs { (rung.total >= size) == (at < place) }
+  prove rungs[..place].count(rung => rung.total >= size) == place
+  prove rungs[place..].count(rung => rung.total >= size) == 0
+  prove as_large == place
   above = @above(rungs, place)
   added = if rungs.get(place) is some(below) {
     above.pick_around(below, size, edit rng)
@@ -312,6 +347,8 @@ fn Tally.pick(self, size: Int, edit rng: Rng) -> Tally<Category> {
 // Picks `size` units that include all of `core`'s, by choosing which of the others to leave out.
 fn Tally.pick_around(self, core: Tally<Category>, size: Int, edit rng: Rng) -> Tally<Category> {
   proved require core.is_within(self), core.total <= size <= @total
+  claim result.total == size and result.is_within(self) and core.is_within(result)
+  claim draws_made() <= 2 * @counts.size
 
   var others = self, kept = self
   others.remove(core)
@@ -326,6 +363,8 @@ fn Tally.above(self, rungs: [Tally<Category>], at: Size) -> read Tally<Category>
 
 // Whether `part` has this table's categories, in the same order, and no more of any.
 fn Tally.contains(self, part: Tally<Category>) -> Bool {
+  claim result == part.is_within(self)
+
   part.names.size == @names.size and @names.size.all_below(at => {
     part.names.key_at(at) == @names.key_at(at)
       and count_at(part.counts, at) <= count_at(@counts, at)
@@ -383,6 +422,13 @@ pub spec fn Tally.is_within(self, whole: Tally<Category>) -> Bool {
 pub spec fn Tally.are_subsamples(self, tables: [Tally<Category>], sizes: [Int]) -> Bool {
   tables.size == sizes.size
     and every at, drawn in tables { drawn.total == sizes[at] and drawn.is_within(self) }
+}
+
+// Whether the first rung is within this table, and each of the others is within the one before it.
+pub spec fn Tally.has_ladder(self, rungs: [Tally<Category>]) -> Bool {
+  every at, rung in rungs {
+    rung.is_within(if at == 0 { self } else { rungs[at - 1] })
+  }
 }
 
 // Whether the parts are within this table, and add back to it in every category.
