@@ -19,7 +19,7 @@ import local/tallies { IfShallow, Study, Tally }
 data Gene { name: Text }
 
 fn draw<Category: Key + Copy + Owned>(tally: Tally<Category>, edit rng: Rng) {
-  var drawn = tally.ladder([3, 1], edit rng)
+  var drawn = tally.add_rung(tally.ladder([3, 1], edit rng), 2, edit rng)
   drawn.push(tally.subsample(2, edit rng))
   drawn.push(tally.thin(0.5, edit rng))
   drawn.append(tally.split([tally.total], edit rng))
@@ -56,6 +56,13 @@ fn hold_out(genes: Tally<Gene>, edit rng: Rng) -> List<Tally<Gene>> {
   genes.split_by_weights([8.0, 2.0], edit rng)
 }
 
+fn add_half(genes: Tally<Gene>, rungs: [Tally<Gene>], edit rng: Rng) -> List<Tally<Gene>> {
+  claim succeeds == genes.has_ladder(rungs)
+  claim if succeeds { result.size == rungs.size + 1 and genes.has_ladder(result) }
+
+  genes.add_rung(rungs, genes.total / 2, edit rng)
+}
+
 fn poll(votes: Map<Text, Int>, size: Int, edit rng: Rng) -> Map<Text, Int> {
   claim never panics except ["deep recursion"]
   claim if succeeds { result.keys() == votes.keys() and result.values().sum() == size }
@@ -71,6 +78,7 @@ pub type Call =
   | subsample(Int)
   | thin(F64)
   | ladder(List<Int>)
+  | add_rung(List<Tally<Text>>, Int)
   | split(List<Int>)
   | split_evenly(Int)
   | split_by_weights(List<F64>)
@@ -85,6 +93,7 @@ pub fn make(call: Call, words: Tally<Text>, edit rng: Rng) {
     :subsample(size) => _ = words.subsample(size, edit rng)
     :thin(probability) => _ = words.thin(probability, edit rng)
     :ladder(sizes) => _ = words.ladder(sizes, edit rng)
+    :add_rung(rungs, size) => _ = words.add_rung(rungs, size, edit rng)
     :split(sizes) => _ = words.split(sizes, edit rng)
     :split_evenly(parts) => _ = words.split_evenly(parts, edit rng)
     :split_by_weights(weights) => _ = words.split_by_weights(weights, edit rng)
@@ -138,6 +147,7 @@ fn main() {
   draw(tallies.from_counts([4, 0, 9]), edit rng)
   draw(tallies.from_map(poll(votes_of(9, 7), 10, edit rng)), edit rng)
   draw(hold_out(genes, edit rng)[0], edit rng)
+  draw(add_half(genes, [genes], edit rng)[1], edit rng)
   draw_study(genes, edit rng)
   draw_study(tallies.from_map(votes_of(9, 7)), edit rng)
   draw(rarefy(tallies.from_tables([("liver", genes)]), edit rng).pooled(), edit rng)
