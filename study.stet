@@ -408,10 +408,6 @@ pub proof fn Study.parts_add_back_by_name(
     prove every part in parts {
       part.depths.names.position(sample) == at and part.names.position(category) == position
     }
-
-    prove every part in parts {
-      part.get(sample, category) == part.samples[at].units(position)
-    }
   }
 }
 
