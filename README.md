@@ -177,5 +177,5 @@ Where the proofs stop:
 - **That a seed keeps its draws.** Every kind of draw is compared with a plain version, which shares only its logarithms with the package, and with digests of what it drew in the first version that had it.
 - **Time.** Tests limit the average tries of a draw, and the random numbers that a call uses for each category. test/time.stet times every kind of draw on six patterns of counts, up to the largest, and fails if one takes 40 times as long as it does on small counts.
 - **A study's cost.** test/large_study.stet fails if its job takes 10 seconds or 1 GB. test/study_cost.stet puts a time limit on 300,000 samples of 900,000 categories with the largest total, and on reading a few units that were drawn from a million categories.
-- **That a program which imports the package can be released,** with claims of its own. test/release_a_user.sh releases one.
+- **That a program which imports the package can be released,** with claims of its own. slow/release_a_user.sh releases one. That can take two minutes, so it's run by hand.
 - Which `Refusal` or `StudyRefusal` an invalid request gets, such as which shallow sample it names, and its message.
