@@ -35,8 +35,25 @@ demo/main.stet shows more. Build and run it with `stet build demo/main.stet -o t
 | `split_evenly(parts, edit rng)` | That many parts, whose sizes differ by at most one. |
 | `split_by_weights(weights, edit rng)` | A part for each weight, such as `[0.8, 0.2]`. Each unit goes to one by chance, so the sizes vary. |
 | `ladder(sizes, edit rng)` | A subsample of each size, largest first, each drawn from the one above it. |
+| `add_rung(rungs, size, edit rng)` | A ladder of this table, with [one more rung](#adding-a-rung) of exactly `size` units. |
 
 A draw leaves the original alone, and its tables have all of the original's categories, in the same order. A negative count, or a request that can't be met, fails with a `Refusal` that says why. A seed keeps its draws from version to version. The generator is `random`'s, which isn't for draws that have to be unpredictable.
+
+## Adding a rung
+
+`add_rung` gives a learning curve one more point, and leaves the rungs that you have as they are.
+
+```stet
+var rungs = corpus.ladder([2_000_000_000, 1_000_000], edit rng)
+rungs = corpus.add_rung(rungs, 10_000_000, edit rng)
+Console.print("{rungs.map(rung => rung.total)}")  // [2000000000, 10000000, 1000000]
+```
+
+The new rung goes at its place by size, after any of the same size. It's contained in the rung above it, and contains the one below. The result is as likely as a ladder that was drawn with all of its sizes at once. The ladder may have no rungs yet, and the size may be anything from 0 to the original's total. Any other fails with a `Refusal`, as a subsample's does.
+
+The original and the rungs may be made afresh from saved counts, so save the empty categories too, and keep their order. Each rung has to have the original's categories, in order, and no more of any than the table above it. Otherwise the call fails with a `BadRung`, whose `position` is that of the first rung at fault, counting from 0.
+
+When you come back to a saved ladder, use a new seed. The one that drew the ladder would repeat its random numbers, and the new rung's fairness depends on fresh ones.
 
 ## Studies
 
@@ -127,6 +144,8 @@ bench/main.stet gave these times on one core, for a million categories. Each par
 | 14 billion | 25 ms | under 1 ms | 109 ms |
 | 8.6 billion billion | 59 ms | under 1 ms | 268 ms |
 
+`add_rung` reads each rung's categories once to check them, and then makes one draw. With ten saved rungs of a million categories, it takes 0.1 to 0.2 s.
+
 bench/jobs.stet times three whole jobs. Run it with `stet build bench/jobs.stet -o tmp/jobs && tmp/jobs words genes votes`.
 
 | Job | Time | Peak memory |
@@ -147,6 +166,8 @@ These hold for every table and every seed, whenever a call returns.
 - A subsample, and each rung of a ladder, has exactly its size.
 - No draw takes more than a category holds, or gives a negative count.
 - Each rung of a ladder is contained in the one above it.
+- `add_rung` returns the rungs that it was given, unchanged and in their order, and one more after those that are at least as large. That one has exactly its size and the original's categories, and no more of any than the original holds. The result is still a ladder.
+- `add_rung` accepts any ladder that `ladder` drew or that it returned itself, and a `BadRung` gives the first rung at fault.
 - A table has the categories and counts that it was made from, in their order, and a drawn table has its original's categories. `to_map()`, `categories()` and `get` give exactly what a table has.
 - A table or a request is refused exactly when it's invalid, and a refusal uses no random numbers.
 - Each table that's drawn takes at most two hypergeometric draws for each category, however many units they hold. A thinning adds at most one binomial draw, and a split by weights one for each weight. Nothing else takes numbers from the generator.
@@ -162,7 +183,7 @@ And these hold for every study.
 - A study or a request is refused exactly when it's invalid, or has a shallow sample that was to be refused, and a refusal uses no random numbers.
 - No call panics, whatever its arguments.
 
-For claims of your own, `part.is_within(whole)` and `whole.is_sum_of(parts)` compare just the categories, in order, and their counts. The tables needn't have been drawn from one another. Studies have both too, and compare sample by sample. A function that calls the package can `claim never panics except ["deep recursion"]`, but a file that says `must not panic` can't use it.
+For claims of your own, `part.is_within(whole)` and `whole.is_sum_of(parts)` compare just the categories, in order, and their counts. The tables needn't have been drawn from one another. Studies have both too, and compare sample by sample. `whole.has_ladder(rungs)` says that each rung is within the table above it. A function that calls the package can `claim never panics except ["deep recursion"]`, but a file that says `must not panic` can't use it.
 
 Where the proofs stop:
 
@@ -172,10 +193,11 @@ Where the proofs stop:
 
 ## What's only tested
 
-- **Fairness.** Every kind of draw is compared with a model that lists every way to deal a small table's or study's units. That includes the independence of an even depth's samples. Larger draws, up to 2^63 - 1 units, are compared with exact chances or a bell curve. The chance that's given to each count is checked directly too, against exact ratios or, in the widest peaks, Stirling's series. Chances are worked out in 64-bit floats, so they're subject to rounding.
+- **Fairness.** Every kind of draw is compared with a model that lists every way to deal a small table's or study's units. That includes a ladder with a rung added at its top, middle or bottom, and the independence of an even depth's samples. Larger draws, up to 2^63 - 1 units, are compared with exact chances or a bell curve. The chance that's given to each count is checked directly too, against exact ratios or, in the widest peaks, Stirling's series. Chances are worked out in 64-bit floats, so they're subject to rounding.
 - **That the shortcuts change no draw.** Most tries are settled by quick bounds. Their limits are derived by hand for wide peaks, in sampling/squeeze.stet, and otherwise measured. They're checked against exact chances up to a mean of 10 billion, past which they aren't used, and by tries that are aimed at the close cases.
 - **That a seed keeps its draws.** Every kind of draw is compared with a plain version, which shares only its logarithms with the package, and with digests of what it drew in the first version that had it.
 - **Time.** Tests limit the average tries of a draw, and the random numbers that a call uses for each category. test/time.stet times every kind of draw on six patterns of counts, up to the largest, and fails if one takes 40 times as long as it does on small counts.
+- **An added rung's cost.** test/large_ladder.stet fails if adding one to ten rungs of a million categories takes 2 seconds.
 - **A study's cost.** test/large_study.stet fails if its job takes 10 seconds or 1 GB. test/study_cost.stet puts a time limit on 300,000 samples of 900,000 categories with the largest total, and on reading a few units that were drawn from a million categories.
 - **That a program which imports the package can be released,** with claims of its own. slow/release_a_user.sh releases one. That can take two minutes, so it's run by hand.
-- Which `Refusal` or `StudyRefusal` an invalid request gets, such as which shallow sample it names, and its message.
+- Which `Refusal` or `StudyRefusal` an invalid request gets, such as which shallow sample it names, whether `add_rung` reports a bad size or a `BadRung`, and each one's message.

@@ -239,10 +239,13 @@ pub fn Tally.add_rung(
   }
 
   place = rungs.find_where(rung => rung.total < size) else rungs.size
+
+  // A ladder's sizes never rise, so all of the rungs that are as large come before that place.
   prove every at, rung in rungs { (rung.total >= size) == (at < place) }
   prove rungs[..place].count(rung => rung.total >= size) == place
   prove rungs[place..].count(rung => rung.total >= size) == 0
   prove as_large == place
+
   above = @above(rungs, place)
   added = if rungs.get(place) is some(below) {
     above.pick_around(below, size, edit rng)

@@ -33,7 +33,10 @@ fn main() {
   print_tally("held out", parts[1])
 
   Console.print("\nEach rung of a ladder is drawn from the one above it.")
-  for at, rung in corpus.ladder([2_000_000_000, 100_000_000, 1_000_000, 1000], edit rng) {
-    print_tally("rung {at + 1}", rung)
-  }
+  var rungs = corpus.ladder([2_000_000_000, 100_000_000, 1_000_000, 1000], edit rng)
+  for at, rung in rungs { print_tally("rung {at + 1}", rung) }
+
+  Console.print("\nA rung that's added later fits between its neighbors, which don't change.")
+  rungs = corpus.add_rung(rungs, 10_000_000, edit rng)
+  for at, rung in rungs { print_tally("rung {at + 1}", rung) }
 }
