@@ -166,11 +166,11 @@ These hold for every table and every seed, whenever a call returns.
 - A subsample, and each rung of a ladder, has exactly its size.
 - No draw takes more than a category holds, or gives a negative count.
 - Each rung of a ladder is contained in the one above it.
-- `add_rung` returns the rungs that it was given, unchanged and in their order, and one more after those that are at least as large. That one has exactly its size and the original's categories, and no more of any than the original holds. The result is still a ladder.
-- `add_rung` accepts any ladder that `ladder` drew or that it returned itself, and a `BadRung` gives the first rung at fault.
+- `add_rung` keeps your rungs unchanged and in order, and puts the new one after all that are at least as large. The new rung has exactly its size, and the result is still a ladder of the original.
+- For a size from 0 to the total, `add_rung` accepts any ladder of the original, whether it was drawn or made from saved counts. A `BadRung` gives the first rung at fault.
 - A table has the categories and counts that it was made from, in their order, and a drawn table has its original's categories. `to_map()`, `categories()` and `get` give exactly what a table has.
 - A table or a request is refused exactly when it's invalid, and a refusal uses no random numbers.
-- Each table that's drawn takes at most two hypergeometric draws for each category, however many units they hold. A thinning adds at most one binomial draw, and a split by weights one for each weight. Nothing else takes numbers from the generator.
+- However many units there are, a call makes at most two hypergeometric draws for each category, times the number of tables that it draws. A thinning adds at most one binomial draw, and a split by weights one for each weight. Nothing else takes numbers from the generator.
 - No call panics, whatever its arguments.
 
 And these hold for every study.
@@ -183,10 +183,15 @@ And these hold for every study.
 - A study or a request is refused exactly when it's invalid, or has a shallow sample that was to be refused, and a refusal uses no random numbers.
 - No call panics, whatever its arguments.
 
-For claims of your own, `part.is_within(whole)` and `whole.is_sum_of(parts)` compare just the categories, in order, and their counts. The tables needn't have been drawn from one another. Studies have both too, and compare sample by sample. `whole.has_ladder(rungs)` says that each rung is within the table above it. A function that calls the package can `claim never panics except ["deep recursion"]`, but a file that says `must not panic` can't use it.
+For claims of your own, `part.is_within(whole)` and `whole.is_sum_of(parts)` compare just the categories, in order, and their counts. The tables needn't have been drawn from one another. `whole.has_ladder(rungs)` says that each rung is within the table above it.
+
+Studies have `is_within` and `is_sum_of` too, which compare sample by sample. A study is within another even if it has lost samples, or has them in another order. To rule that out, claim `whole.has_part(part)`.
+
+A function that calls the package can `claim never panics except ["deep recursion"]`, but a file that says `must not panic` can't use it.
 
 Where the proofs stop:
 
+- They don't say that a draw is fair, or that a thinning or a split by weights gives about the share that you asked for. That's only tested, as is the cost of a study's draws.
 - They're checked for categories of Text. Other types run the same code.
 - A hypergeometric or binomial draw tries until it succeeds, so it isn't proved to end, and no proof limits a call's time.
 - They don't cover running out of stack or memory. Each recursion halves a list, so it stays shallow. Nothing limits the number of parts or rungs, of a table or a study, so asking for too many isn't refused, and ends the program when its memory runs out.
