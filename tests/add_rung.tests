@@ -1,7 +1,7 @@
 import random
 import tallies { BadRung, Tally }
 import ../sampling/fairness { follows, follows_bell }
-import ./by_hand { Piles, every_deal }
+import ./by_hand { every_ladder }
 import ./inputs { Amount, is_contained, table_of }
 import ./studies { tally_of }
 
@@ -75,15 +75,9 @@ test "a ladder's first rung is a fair subsample of the original" {
   })
 }
 
-// Each unit goes to the pile of the lowest rung that it reaches, or to the last if it reaches none.
-fn rungs_of_five_three_and_one(piles: Piles) -> Piles? {
-  if piles.map(pile => pile.sum()) != [1, 2, 2, 2] { return none }
-  List.filled_by(3, rung => List.filled_by(3, at => piles[..3 - rung].sum(pile => pile[at])))
-}
-
 test "a ladder is as likely as one that's picked by hand, whichever rung was added" {
   whole = tallies.from_counts([3, 1, 3])
-  weights = every_deal(whole.counts, [1.0, 1.0, 1.0, 1.0], rungs_of_five_three_and_one)
+  weights = every_ladder(whole.counts, [5, 3, 1])
   size = each(5, 3, 1)
   expect follows(weights, (edit rng) => {
     rungs = whole.ladder([5, 3, 1].filter(other => other != size), edit rng)

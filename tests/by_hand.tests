@@ -31,3 +31,15 @@ pub fn every_deal<T: Key + Copy + Owned>(
 
   outcomes
 }
+
+// Returns the weight of each ladder with these sizes, which come largest first. Each unit goes to
+// the pile of the lowest rung that it reaches, or to the last if it reaches none.
+pub fn every_ladder(counts: [Int], sizes: [Int]) -> Map<Piles, F64> {
+  every_deal(counts, List.filled(sizes.size + 1, 1.0), piles => {
+    rungs = List.filled_by(sizes.size, rung => {
+      List.filled_by(counts.size, at => piles[..sizes.size - rung].sum(pile => pile[at]))
+    })
+
+    if rungs.map(rung => rung.sum()) == sizes { some(rungs) } else { none }
+  })
+}
