@@ -8,9 +8,9 @@ None.
 2. A fixed-size subsample has exactly that size.
 3. A subsample or a thinning never takes more than a category holds, and no count is ever negative.
 4. Each rung of a ladder is contained in the one above it. That goes for a rung that's added later too, so it also contains the one below it.
-5. Draws are fair, from a table or a study: a result is as likely as it would be if every unit were listed and drawn by hand, however large the counts are. A ladder with an added rung is as likely as one that was drawn with all of its sizes at once.
+5. Draws are fair, from a table or a study: a result is as likely as it would be if every unit were listed and drawn by hand, however large the counts are. A ladder with an added rung is as likely as one that was drawn with all of its sizes at once, whether the generator is carried on, is new, or starts again from the seed that drew any of its rungs. Any other draw from a saved result needs a seed that the result wasn't drawn with.
 6. The time that a draw takes depends on the number of categories, even when they hold billions of units.
-7. A seed keeps its draws from version to version, for tables and for studies. A generator in a given state gives the draws that tests/plain.tests does, and is left in the same state. That keeps a draw on one core.
+7. A seed keeps its draws from version to version, for tables and for studies. A generator in a given state gives the draws that tests/plain.tests does, and is left in the same state. That keeps a draw on one core. The owner let an added rung's draws change once, and README.md has to say so.
 8. No unit of a study ever changes its sample or category. A study holds exactly what its tables did, a draw never takes more than a sample holds of a category, and a split's parts add back in every sample and category.
 9. After an even depth, every sample that wasn't shallow has exactly that depth, and every shallow one is reported.
 10. A study's memory, and the time to draw from it, grow with its samples plus its categories plus its non-zero counts, and never with samples times categories, or with units. Reading a sample's non-empty categories costs only as much as there are of them.
@@ -22,7 +22,7 @@ None.
 - The number of parts has no limit, and README.md has to say so. A caller that takes the number from outside has to limit it.
 - A ladder's sizes may repeat, and may be 0 or the whole total. Sizes that rise are refused and not sorted, so that rung i always has size i.
 - When a rung is added, tables are compared only by their categories and counts, so it doesn't matter how they were made. If the size is out of range and a rung is at fault too, the refusal is about the size.
-- Adding a rung at the bottom of a ladder draws what `ladder` would have drawn next from the same generator.
+- An added rung depends only on its size, the counts just above and below it, and the generator's next number. So if it's dropped, and added again between the same counts from the same seed, it comes back the same, and isn't a new draw.
 - When `split_evenly` can't divide the total, the first parts get the extra units. With more parts than units, the last ones are empty.
 - Weights needn't add up to 1. They have to be finite and not negative, and at least one has to be positive.
 - A table may have no categories or no units. `split([])` of a table with no units gives no parts.

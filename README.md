@@ -37,7 +37,9 @@ demo/main.stet shows more. Build and run it with `stet build demo/main.stet -o t
 | `ladder(sizes, edit rng)` | A subsample of each size, largest first, each drawn from the one above it. |
 | `add_rung(rungs, size, edit rng)` | A ladder of this table, with [one more rung](#adding-a-rung) of exactly `size` units. |
 
-A draw leaves the original alone, and its tables have all of the original's categories, in the same order. A negative count, or a request that can't be met, fails with a `Refusal` that says why. A seed keeps its draws from version to version. The generator is `random`'s, which isn't for draws that have to be unpredictable.
+A draw leaves the original alone, and its tables have all of the original's categories, in the same order. A negative count, or a request that can't be met, fails with a `Refusal` that says why. A seed keeps its draws from version to version, with [one past exception](#adding-a-rung). The generator is `random`'s, which isn't for draws that have to be unpredictable.
+
+**To draw from a saved result, use a seed that it wasn't drawn with.** The same seed would repeat its random numbers, and the new draw wouldn't be fair. That goes for every draw from a table or a study, except `add_rung`.
 
 ## Adding a rung
 
@@ -53,7 +55,9 @@ The new rung goes at its place by size, after any of the same size. It's contain
 
 The original and the rungs may be made afresh from saved counts, so save the empty categories too, and keep their order. Each rung has to have the original's categories, in order, and no more of any than the table above it. Otherwise the call fails with a `BadRung`, whose `position` is that of the first rung at fault, counting from 0.
 
-When you come back to a saved ladder, use a new seed. The one that drew the ladder would repeat its random numbers, and the new rung's fairness depends on fresh ones.
+The ladder is fair whether your generator is carried on, is new, or starts again from the seed that drew any of the rungs. The same table, rungs, size and generator state give the same answer.
+
+**The draws of an added rung have changed once,** to make that so. A seed adds a different rung than it did in the first version of `add_rung`, and one at the bottom is no longer what `ladder` would have drawn next. The call also leaves the generator in a different state, so draws that carry on from it differ too. The new draws are kept from now on, and rungs that you saved can still be added to.
 
 ## Studies
 
@@ -144,7 +148,7 @@ bench/main.stet gave these times on one core, for a million categories. Each par
 | 14 billion | 25 ms | under 1 ms | 109 ms |
 | 8.6 billion billion | 59 ms | under 1 ms | 268 ms |
 
-`add_rung` reads each rung's categories once to check them, and then makes one draw. With ten saved rungs of a million categories, it takes 0.1 to 0.2 s.
+`add_rung` reads each rung's categories once to check them, hashes the counts above and below the new one, and then makes one draw. With ten saved rungs of a million categories, it takes 0.1 to 0.2 s.
 
 bench/jobs.stet times three whole jobs. Run it with `stet build bench/jobs.stet -o tmp/jobs && tmp/jobs words genes votes`.
 
@@ -170,7 +174,7 @@ These hold for every table and every seed, whenever a call returns.
 - For a size from 0 to the total, `add_rung` accepts any ladder of the original, whether it was drawn or made from saved counts. A `BadRung` gives the first rung at fault.
 - A table has the categories and counts that it was made from, in their order, and a drawn table has its original's categories. `to_map()`, `categories()` and `get` give exactly what a table has.
 - A table or a request is refused exactly when it's invalid, and a refusal uses no random numbers.
-- However many units there are, a call makes at most two hypergeometric draws for each category, times the number of tables that it draws. A thinning adds at most one binomial draw, and a split by weights one for each weight. Nothing else takes numbers from the generator.
+- However many units there are, a call makes at most two hypergeometric draws for each category, times the number of tables that it draws. A thinning adds at most one binomial draw, and a split by weights one for each weight. `add_rung` takes exactly one number from your generator, to seed one of its own. Nothing else takes numbers from yours.
 - No call panics, whatever its arguments.
 
 And these hold for every study.
@@ -198,9 +202,9 @@ Where the proofs stop:
 
 ## What's only tested
 
-- **Fairness.** Every kind of draw is compared with a model that lists every way to deal a small table's or study's units. That includes a ladder with a rung added at its top, middle or bottom, and the independence of an even depth's samples. Larger draws, up to 2^63 - 1 units, are compared with exact chances or a bell curve. The chance that's given to each count is checked directly too, against exact ratios or, in the widest peaks, Stirling's series. Chances are worked out in 64-bit floats, so they're subject to rounding.
+- **Fairness.** Every kind of draw is compared with a model that lists every way to deal a small table's or study's units. That includes ladders whose rungs are added in every order, with the generator carried on, new or started again from an earlier rung's seed, and the independence of an even depth's samples. Larger draws, up to 2^63 - 1 units, are compared with exact chances or a bell curve. The chance that's given to each count is checked directly too, against exact ratios or, in the widest peaks, Stirling's series. Chances are worked out in 64-bit floats, so they're subject to rounding.
 - **That the shortcuts change no draw.** Most tries are settled by quick bounds. Their limits are derived by hand for wide peaks, in sampling/squeeze.stet, and otherwise measured. They're checked against exact chances up to a mean of 10 billion, past which they aren't used, and by tries that are aimed at the close cases.
-- **That a seed keeps its draws.** Every kind of draw is compared with a plain version, which shares only its logarithms with the package, and with digests of what it drew in the first version that had it.
+- **That a seed keeps its draws.** Every kind of draw is compared with a plain version, which shares only its logarithms with the package, and with digests of what it drew in the first version that had it, or for `add_rung`, when its draws changed.
 - **Time.** Tests limit the average tries of a draw, and the random numbers that a call uses for each category. test/time.stet times every kind of draw on six patterns of counts, up to the largest, and fails if one takes 40 times as long as it does on small counts.
 - **An added rung's cost.** test/large_ladder.stet fails if adding one to ten rungs of a million categories takes 2 seconds.
 - **A study's cost.** test/large_study.stet fails if its job takes 10 seconds or 1 GB. test/study_cost.stet puts a time limit on 300,000 samples of 900,000 categories with the largest total, and on reading a few units that were drawn from a million categories.

@@ -14,6 +14,7 @@ import ./sampling/binomial
 import ./sampling/blocks { fits_in }
 import ./sampling/part_sizes
 import ./sampling/quick { draws_made }
+import ./sampling/rung_seeds
 import ./sampling/sparse { Sample }
 import ./sampling/subtotals
 
@@ -195,7 +196,7 @@ pub fn Tally.ladder(self, sizes: [Int], edit rng: Rng) -> List<Tally<Category>> 
 
 // Returns a ladder of this table with one more rung, which goes after any that are as large. The
 // rungs may have been made afresh from saved counts. The result is as likely as a ladder that was
-// drawn with all of its sizes at once.
+// drawn with all of its sizes at once, even if `rng` starts again from a seed that drew a rung.
 pub fn Tally.add_rung(
   self,
   take rungs: List<Tally<Category>>,
@@ -214,8 +215,9 @@ pub fn Tally.add_rung(
   }
 
   claim if fails { identical(rng, old rng) }
+  claim if succeeds { identical(rng, after_one_number(old rng)) }
   claim draws_made() <= 2 * @counts.size
-  claim never uses Rng.next except [quick.draw, quick.is_left]
+  claim never uses Rng.next except [quick.draw, quick.is_left, rung_seeds.generator]
   claim if succeeds { result.size == given.size + 1 and @has_ladder(result) }
   claim if succeeds {
     result[as_large].total == size and result[as_large].is_within(self)
@@ -248,9 +250,11 @@ pub fn Tally.add_rung(
 
   above = @above(rungs, place)
   added = if rungs.get(place) is some(below) {
-    above.pick_around(below, size, edit rng)
+    var own_rng = rung_seeds.generator(size, above.counts, below.counts, edit rng)
+    above.pick_around(below, size, edit own_rng)
   } else {
-    above.pick(size, edit rng)
+    var own_rng = rung_seeds.generator(size, above.counts, [], edit rng)
+    above.pick(size, edit own_rng)
   }
 
   rungs.insert(place, added)
@@ -443,6 +447,13 @@ pub spec fn Tally.is_sum_of(self, parts: [Tally<Category>]) -> Bool {
 // How many units the parts hold between them, in the category at this position.
 spec fn units_at<Category: Key + Copy + Owned>(parts: [Tally<Category>], at: Int) -> Int {
   parts.sum(part => part.counts.get(at) else 0)
+}
+
+// What a generator becomes when it gives one number.
+spec fn after_one_number(rng: Rng) -> Rng {
+  var moved = rng
+  _ = moved.next()
+  moved
 }
 
 // Whether these counts can make a table.

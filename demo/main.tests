@@ -24,7 +24,7 @@ test "the demo's seed gives the same tables on every run" {
     A rung that's added later fits between its neighbors, which don't change.
     rung 1          1,333,342,960    664,436,785      2,220,165             90  2,000,000,000
     rung 2             66,664,469     33,225,506        110,022              3    100,000,000
-    rung 3              6,667,942      3,321,002         11,055              1     10,000,000
+    rung 3              6,666,711      3,322,356         10,933              0     10,000,000
     rung 4                666,445        332,453          1,102              0      1,000,000
     rung 5                    666            334              0              0          1,000
     """

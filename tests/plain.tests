@@ -32,10 +32,22 @@ pub fn add_rung(counts: [Int], rungs: [List<Int>], size: Int, edit rng: Rng) -> 
   higher = rungs.filter(rung => rung.sum() >= size)
   lower = rungs.filter(rung => rung.sum() < size)
   above = higher.last() else copy counts
-  below = lower.first() else return higher + [subsample(above, size, edit rng)]
+  var own_rng = hashed(rng.next(), [size] + above + (lower.first() else []))
+  below = lower.first() else return higher + [subsample(above, size, edit own_rng)]
   between = List.filled_by(counts.size, at => above[at] - below[at])
-  left_out = subsample(between, above.sum() - size, edit rng)
+  left_out = subsample(between, above.sum() - size, edit own_rng)
   higher + [List.filled_by(counts.size, at => above[at] - left_out[at])] + lower
+}
+
+// Each number is mixed into a seed, whose generator gives the next seed.
+fn hashed(first_seed: u64, numbers: [Int]) -> Rng {
+  var seed = first_seed
+  for number in numbers {
+    var rng = random.new(seed ^ u64(number))
+    seed = rng.next()
+  }
+
+  random.new(seed)
 }
 
 pub fn split(counts: [Int], sizes: [Int], edit rng: Rng) -> List<List<Int>> {

@@ -52,17 +52,14 @@ fn splits_plainly(whole: Tally<Int>, weights: [F64], seed: u64) -> Bool {
     and rng.stand_in() == again.stand_in()
 }
 
-test "rungs that are added at the bottom are those that a ladder draws" (
+test "rungs of any sizes are added plainly" (
   amounts: List<Amount>,
   wanted: List<Amount>,
   seed: u64,
 ) {
-  var rng = random.new(seed), again = random.new(seed), rungs = List<Tally<Int>>()
   whole = table_of(amounts)
-  sizes = wanted.map(amount => amount.up_to(whole.total)).sorted().reversed()
-  for size in sizes { rungs = whole.add_rung(rungs, size, edit rng) }
-  expect rungs.map(rung => rung.counts) == whole.ladder(sizes, edit again).map(rung => rung.counts)
-  expect rng.stand_in() == again.stand_in()
+  sizes = wanted.map(amount => amount.up_to(whole.total))
+  expect adds_rungs_plainly(whole, each(sizes, sizes.sorted().reversed()), seed)
 }
 
 test "any probability thins plainly" (amounts: List<Amount>, amount: Amount, seed: u64) {
@@ -149,7 +146,8 @@ test "votes draw plainly" {
 }
 
 // The package and the plain way could be changed together, so the numbers in the tests below were
-// taken from the package as it was before it was tuned, or when a later call was added.
+// taken from the package as it was before it was tuned, or when a later call was added. Those of
+// `add_rung` are from when it got a generator of its own.
 test "a seed draws what it did in the first release" {
   var rng = random.new(1), counts = List.filled_by(3000, rank => 4_000_000_000 / (rank + 1).pow(3))
   rng.shuffle(edit counts)
@@ -195,7 +193,7 @@ fn digest_of(call: Call) -> u64 {
 test digest_of {
   :subsample        => 0x5795_a467_bc9f_a9d0
   :ladder           => 0x4c2a_bde5_d66d_968e
-  :add_rung         => 0x7257_30d7_862b_994d
+  :add_rung         => 0xadfb_d906_2f55_ccf7
   :split            => 0xebba_5a0d_4a6d_7608
   :split_evenly     => 0x9e23_f13d_fde2_186a
   :thin             => 0xdec8_b773_7073_06af
