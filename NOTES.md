@@ -9,7 +9,7 @@ None.
 3. A subsample or a thinning never takes more than a category holds, and no count is ever negative.
 4. Each rung of a ladder is contained in the one above it. That goes for a rung that's added later too, so it also contains the one below it.
 5. Draws are fair, from a table or a study: a result is as likely as it would be if every unit were listed and drawn by hand, however large the counts are. A ladder with an added rung is as likely as one that was drawn with all of its sizes at once, whether the generator is carried on, is new, or starts again from the seed that drew any of its rungs. Any other draw from a saved result needs a seed that the result wasn't drawn with.
-6. The time that a draw takes depends on the number of categories, even when they hold billions of units.
+6. The time that a draw takes depends on the number of categories, even when they hold billions of units. Once a table is made, the time and memory to draw from it and read it back don't depend on what its map once held.
 7. A seed keeps its draws from version to version, for tables and for studies. A generator in a given state gives the draws that tests/plain.tests does, and is left in the same state. That keeps a draw on one core. The owner let an added rung's draws change once, and README.md has to say so.
 8. No unit of a study ever changes its sample or category. A study holds exactly what its tables did, a draw never takes more than a sample holds of a category, and a split's parts add back in every sample and category.
 9. After an even depth, every sample that wasn't shallow has exactly that depth, and every shallow one is reported.

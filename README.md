@@ -158,7 +158,7 @@ bench/jobs.stet times three whole jobs. Run it with `stet build bench/jobs.stet 
 | 1,000 maps of 30,000 genes, each subsampled and read back | 0.9 s | 3 MB |
 | 5 million polls of 1,000 votes for 8 candidates | 0.9 s | under 1 MB |
 
-`from_map` copies no names if you don't use the map again, and `to_map()` copies none if no other table still shares them and you don't use this one again. In a server's request, a pool task or an isolated task, `to_map()` may copy them anyway.
+`from_map` copies no names if you don't use the map again, and `to_map()` copies none if no other table still shares them and you don't use this one again. In a server's request, a pool task or an isolated task, `to_map()` may copy them anyway. `from_map` frees the map's spare room, so a table costs the same to draw from and read back whatever its map once held.
 
 A study keeps only its non-zero counts, at 16 bytes each, and shares its categories with the studies that are drawn from it. So its memory, and the time for each study that's drawn, grow with its samples plus its categories plus its non-zero counts. `non_empty` costs only as much as it returns, while `table_of` has to fill in every category. test/large_study.stet makes 5,000 tables, each with 500 of 200,000 categories, and takes them through the steps of the program above in about a second and 410 MB, with the input.
 
@@ -207,6 +207,7 @@ Where the proofs stop:
 - **That a seed keeps its draws.** Every kind of draw is compared with a plain version, which shares only its logarithms with the package, and with digests of what it drew in the first version that had it, or for `add_rung`, when its draws changed.
 - **Time.** Tests limit the average tries of a draw, and the random numbers that a call uses for each category. test/time.stet times every kind of draw on six patterns of counts, up to the largest, and fails if one takes 40 times as long as it does on small counts.
 - **An added rung's cost.** test/large_ladder.stet fails if adding one to ten rungs of a million categories takes 2 seconds.
+- **That a map's past costs nothing.** test/once_large_map.stet draws from small tables whose maps once had room for 2 million words. It fails if reading back 100,000 draws takes 2 seconds, or keeping 200 takes 300 MB.
 - **A study's cost.** test/large_study.stet fails if its job takes 10 seconds or 1 GB. test/study_cost.stet puts a time limit on 300,000 samples of 900,000 categories with the largest total, and on reading a few units that were drawn from a million categories.
 - **That a program which imports the package can be released,** with claims of its own. slow/release_a_user.sh releases one. That can take two minutes, so it's run by hand.
 - Which `Refusal` or `StudyRefusal` an invalid request gets, such as which shallow sample it names, whether `add_rung` reports a bad size or a `BadRung`, and each one's message.

@@ -82,6 +82,8 @@ pub fn from_map<Category: Key + Copy + Owned>(take counts: Map<Category, Int>) -
     result.categories() == counts.keys() and result.counts == counts.values()
   }
 
+  // A map keeps room for all that it once held, and each copy that `to_map` makes would too.
+  counts.shrink_to_fit()
   values = counts.values()
   total = checked_total(values)
   tree = subtotals.of(values)
