@@ -62,3 +62,16 @@ test "sizes whose sum would wrap around to the total are refused" {
   expect tallies.from_counts([most])
     .split([most, most, most, 2], edit rng) fails :wrong_sum_of_sizes(_)
 }
+
+test "an even split into over 10,000,000 parts is refused, and uses no random numbers" {
+  var rng = random.new(1)
+  (counts, parts): (List<Int>, Int) = each(
+    ([5, 3], 10_000_001),
+    ([5, 3], 1_000_000_000_000),
+    ([5, 3], Int.max_value()),
+    ([], 10_000_001),
+  )
+
+  expect tallies.from_counts(counts).split_evenly(parts, edit rng) fails _
+  expect rng.stand_in() == random.new(1).stand_in()
+}
