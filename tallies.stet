@@ -282,7 +282,7 @@ pub fn Tally.split(self, sizes: [Int], edit rng: Rng) -> List<Tally<Category>> f
 // get one unit more.
 pub fn Tally.split_evenly(self, parts: Int, edit rng: Rng) -> List<Tally<Category>> fails Refusal {
   claim never panics except ["deep recursion"]
-  claim succeeds == (parts >= 1)
+  claim succeeds == (1 <= parts <= 10_000_000)
   claim if fails { identical(rng, old rng) }
   claim draws_made() <= 2 * @counts.size * max(parts, 0)
   claim never uses Rng.next except [quick.draw, quick.is_left]
