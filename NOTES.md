@@ -19,7 +19,7 @@ None.
 ## Other rules
 - There are both kinds of split: into parts of exact sizes, and by weights, where each unit goes to a part by chance.
 - A drawn table keeps its empty categories at 0. A drawn study keeps its empty categories and samples, in order, except for shallow samples that the caller chose to drop.
-- The number of parts has no limit, and README.md has to say so. A caller that takes the number from outside has to limit it.
+- An even split into more than 10,000,000 parts is refused, whatever the table holds, and the message gives the limit. Lists of sizes or weights have no limit. README.md has to give the limit, and say that parts have to fit in memory.
 - A ladder's sizes may repeat, and may be 0 or the whole total. Sizes that rise are refused and not sorted, so that rung i always has size i.
 - When a rung is added, tables are compared only by their categories and counts, so it doesn't matter how they were made. If the size is out of range and a rung is at fault too, the refusal is about the size.
 - An added rung depends only on its size, the counts just above and below it, and the generator's next number. So if it's dropped, and added again between the same counts from the same seed, it comes back the same, and isn't a new draw.

@@ -32,7 +32,7 @@ demo/main.stet shows more. Build and run it with `stet build demo/main.stet -o t
 | `subsample(size, edit rng)` | Exactly `size` units, picked without replacement. |
 | `thin(probability, edit rng)` | The units that are kept, when each is kept with this probability. |
 | `split(sizes, edit rng)` | Parts of exactly these sizes, which have to add up to the total. |
-| `split_evenly(parts, edit rng)` | That many parts, whose sizes differ by at most one. |
+| `split_evenly(parts, edit rng)` | That many parts, whose sizes differ by at most one. More than 10,000,000 are refused. |
 | `split_by_weights(weights, edit rng)` | A part for each weight, such as `[0.8, 0.2]`. Each unit goes to one by chance, so the sizes vary. |
 | `ladder(sizes, edit rng)` | A subsample of each size, largest first, each drawn from the one above it. |
 | `add_rung(rungs, size, edit rng)` | A ladder of this table, with [one more rung](#adding-a-rung) of exactly `size` units. |
@@ -173,7 +173,7 @@ These hold for every table and every seed, whenever a call returns.
 - `add_rung` keeps your rungs unchanged and in order, and puts the new one after all that are at least as large. The new rung has exactly its size, and the result is still a ladder of the original.
 - For a size from 0 to the total, `add_rung` accepts any ladder of the original, whether it was drawn or made from saved counts. A `BadRung` gives the first rung at fault.
 - A table has the categories and counts that it was made from, in their order, and a drawn table has its original's categories. `to_map()`, `categories()` and `get` give exactly what a table has.
-- A table or a request is refused exactly when it's invalid, and a refusal uses no random numbers.
+- A table or a request is refused exactly when it's invalid, or asks for an even split into more than 10,000,000 parts, and a refusal uses no random numbers.
 - However many units there are, a call makes at most two hypergeometric draws for each category, times the number of tables that it draws. A thinning adds at most one binomial draw, and a split by weights one for each weight. `add_rung` takes exactly one number from your generator, to seed one of its own. Nothing else takes numbers from yours.
 - No call panics, whatever its arguments.
 
@@ -198,7 +198,7 @@ Where the proofs stop:
 - They don't say that a draw is fair, or that a thinning or a split by weights gives about the share that you asked for. That's only tested, as is the cost of a study's draws.
 - They're checked for categories of Text. Other types run the same code.
 - A hypergeometric or binomial draw tries until it succeeds, so it isn't proved to end, and no proof limits a call's time.
-- They don't cover running out of stack or memory. Each recursion halves a list, so it stays shallow. Nothing limits the number of parts or rungs, of a table or a study, so asking for too many isn't refused, and ends the program when its memory runs out.
+- They don't cover running out of stack or memory. Each recursion halves a list, so it stays shallow. Parts and rungs have to fit in memory, or the program ends. That goes for an even split within its limit too: 10,000,000 parts of just two categories take about 900 MB. A list of sizes or weights has no limit, for a table or a study.
 
 ## What's only tested
 
@@ -208,6 +208,7 @@ Where the proofs stop:
 - **Time.** Tests limit the average tries of a draw, and the random numbers that a call uses for each category. test/time.stet times every kind of draw on six patterns of counts, up to the largest, and fails if one takes 40 times as long as it does on small counts.
 - **An added rung's cost.** test/large_ladder.stet fails if adding one to ten rungs of a million categories takes 2 seconds.
 - **That a map's past costs nothing.** test/once_large_map.stet draws from small tables whose maps once had room for 2 million words. It fails if reading back 100,000 draws takes 2 seconds, or keeping 200 takes 300 MB.
+- **That a huge number doesn't use up memory.** Every call that takes a size, a depth or a number of parts is tried on a small table with ones from 2^24 - 1 up, and has to answer or refuse within a test's memory. test/most_parts.stet makes 10,000,000 parts.
 - **A study's cost.** test/large_study.stet fails if its job takes 10 seconds or 1 GB. test/study_cost.stet puts a time limit on 300,000 samples of 900,000 categories with the largest total, and on reading a few units that were drawn from a million categories.
 - **That a program which imports the package can be released,** with claims of its own. slow/release_a_user.sh releases one. That can take two minutes, so it's run by hand.
 - Which `Refusal` or `StudyRefusal` an invalid request gets, such as which shallow sample it names, whether `add_rung` reports a bad size or a `BadRung`, and each one's message.

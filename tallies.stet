@@ -18,6 +18,9 @@ import ./sampling/rung_seeds
 import ./sampling/sparse { Sample }
 import ./sampling/subtotals
 
+// Every part takes memory, even an empty one, and running out would end the caller's program.
+const most_even_parts = 10_000_000
+
 // A table of counts. It never changes once it's made.
 //
 // Compare two by `to_map()`. It isn't `Equal`, because `==` would ignore the order of the names but
@@ -47,6 +50,7 @@ pub type Refusal =
   | no_parts
   | bad_probability
   | bad_weight(position: Int)
+  | too_many_parts(limit: Int)
 
 pub Refusal is Shown {
   fn text(self) -> Text {
@@ -59,6 +63,7 @@ pub Refusal is Shown {
       :no_parts => "a split needs at least one part that can take units"
       :bad_probability => "a probability has to be a number from 0 to 1"
       :bad_weight(position) => "the weight at position {position} is negative or isn't finite"
+      :too_many_parts(limit) => "an even split can have at most {limit} parts"
     }
   }
 }
@@ -279,7 +284,7 @@ pub fn Tally.split(self, sizes: [Int], edit rng: Rng) -> List<Tally<Category>> f
 }
 
 // Deals every unit into this many parts of one size. If the total doesn't divide, the first parts
-// get one unit more.
+// get one unit more. More than 10,000,000 parts are refused.
 pub fn Tally.split_evenly(self, parts: Int, edit rng: Rng) -> List<Tally<Category>> fails Refusal {
   claim never panics except ["deep recursion"]
   claim succeeds == (1 <= parts <= 10_000_000)
@@ -292,6 +297,7 @@ pub fn Tally.split_evenly(self, parts: Int, edit rng: Rng) -> List<Tally<Categor
   }
 
   if parts < 1 { fail :no_parts }
+  if parts > most_even_parts { fail :too_many_parts(most_even_parts) }
   @deal(part_sizes.even(@total, parts), edit rng)
 }
 

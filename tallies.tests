@@ -50,6 +50,7 @@ test "a refusal says what was wrong" {
     (Refusal.no_parts, "a split needs at least one part that can take units"),
     (Refusal.bad_probability, "a probability has to be a number from 0 to 1"),
     (Refusal.bad_weight(0), "the weight at position 0 is negative or isn't finite"),
+    (Refusal.too_many_parts(10_000_000), "an even split can have at most 10000000 parts"),
   )
 
   expect "{refusal}" == message

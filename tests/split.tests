@@ -72,6 +72,6 @@ test "an even split into over 10,000,000 parts is refused, and uses no random nu
     ([], 10_000_001),
   )
 
-  expect tallies.from_counts(counts).split_evenly(parts, edit rng) fails _
+  expect tallies.from_counts(counts).split_evenly(parts, edit rng) fails :too_many_parts(10_000_000)
   expect rng.stand_in() == random.new(1).stand_in()
 }
