@@ -40,6 +40,12 @@ expect from_counts([Int.max_value() - 1, 1]).total == Int.max_value()
 expect from_counts([Int.max_value(), 1]) fails :total_too_large
 expect from_counts([3, -1]) fails :negative_count(1)
 
+test "the first negative count is refused, even if the total overflows before it" {
+  largest: List<(Text, Int)> = [("a", Int.max_value()), ("b", 1)]
+  expect from_map(Map.of_pairs(largest + [("c", -1), ("d", -2)])) fails :negative_count(2)
+  expect from_map(Map.of_pairs(largest + [("c", 0)])) fails :total_too_large
+}
+
 test "a refusal says what was wrong" {
   (refusal, message) = each(
     (Refusal.negative_count(2), "the count at position 2 is negative"),

@@ -58,6 +58,22 @@ test "a rung between two others contains the lower one, even if few draws would"
   expect rungs[1].counts == [1, 3]
 }
 
+test "a seed adds the same rung between the same counts, whatever the rest of the ladder is" {
+  var rng = random.new(1), again = random.new(1)
+  (high, low) = (saved([4_800_000_000, 3_200_000_000]), saved([1_500_000_000, 1_000_000_000]))
+  under_rung = saved([6_000_000_000, 4_000_000_000]).add_rung([high, low], 5_000_000_000, edit rng)
+  under_original = high.add_rung([low, saved([6, 4])], 5_000_000_000, edit again)
+  expect under_rung[1].counts == [3_000_022_845, 1_999_977_155]
+  expect under_original[0].counts == [3_000_022_845, 1_999_977_155]
+}
+
+test "adding a rung takes one random number, even if nothing is left to chance" {
+  var rng = random.new(1), again = random.new(1)
+  expect saved([6, 4]).add_rung([], 10, edit rng).map(rung => rung.counts) == [[6, 4]]
+  _ = again.next()
+  expect rng.stand_in() == again.stand_in()
+}
+
 test "a rung at the bottom is a fair subsample of the one above it" {
   chances = Map<List<Int>, F64>.of_pairs([([2, 0, 0, 0], 1.0), ([1, 0, 1, 0], 2.0)])
   expect follows(chances, (edit rng) => original().add_rung(six_and_three(), 2, edit rng)[2].counts)

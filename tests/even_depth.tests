@@ -1,9 +1,16 @@
 import random
-import tallies { IfShallow, from_tables }
+import tallies { IfShallow, Study, from_tables }
 import ../sampling/fairness { follows }
 import ./by_hand { every_deal }
 import ./inputs { Amount }
 import ./studies { Grid, Sighting, counts_of, grid_of, tables_of, tally_of, three_sites }
+
+fn gut_and_skin() -> Study<Text> {
+  from_tables([
+    ("gut", tally_of([("a", 5), ("b", 0), ("c", 3)])),
+    ("skin", tally_of([("d", 2), ("a", 1)])),
+  ])
+}
 
 test "a refusal names the first shallow sample, and uses no random numbers" {
   var rng = random.new(1)
@@ -35,11 +42,36 @@ test "a shallow sample is dropped or kept whole, and is reported either way" {
   })
 }
 
+test "keeping every sample whole uses no random numbers" {
+  var rng = random.new(1)
+  (even, shallow) = gut_and_skin().even_depth(12, :keep, edit rng)
+  expect grid_of(even) == Grid {
+    samples: ["gut", "skin"],
+    categories: ["a", "b", "c", "d"],
+    rows: [[5, 0, 3, 0], [1, 0, 0, 2]],
+  }
+
+  expect shallow == ["gut", "skin"] and rng.stand_in() == random.new(1).stand_in()
+}
+
 test "dropping every sample leaves the categories" {
   var rng = random.new(1)
   (even, shallow) = three_sites().even_depth(each(11, Int.max_value()), :drop, edit rng)
   expect grid_of(even) == Grid { samples: [], categories: ["a", "b", "c", "d", "e"], rows: [] }
   expect even.pooled().counts == [0, 0, 0, 0, 0] and shallow == ["gut", "skin", "soil"]
+}
+
+test "a study that has lost every sample can still be drawn from" {
+  var rng = random.new(1)
+  no_samples = Grid { samples: [], categories: ["a", "b", "c", "d"], rows: [] }
+  (emptied, _) = gut_and_skin().even_depth(12, :drop, edit rng)
+  expect grid_of(emptied) == no_samples
+
+  (even, shallow) = emptied.even_depth(5, :refuse, edit rng)
+  expect grid_of(even) == no_samples and shallow.is_empty()
+  expect emptied.split_by_weights([1.0, 1.0], edit rng).map(grid_of) == [no_samples, no_samples]
+  expect emptied.subsample(1, edit rng) fails :size_out_of_range(1, 0)
+  expect emptied.without_empty_categories().categories().is_empty()
 }
 
 test "no sample is shallow at depth 0" {

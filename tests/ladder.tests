@@ -48,3 +48,11 @@ test "a ladder that can't be nested is refused" {
   expect whole.ladder([11, 3], edit rng) fails :size_out_of_range(11, 10)
   expect whole.ladder([8, -1], edit rng) fails :size_out_of_range(-1, 10)
 }
+
+test "the first size at fault is refused, for its range before its order" {
+  var rng = random.new(1)
+  whole = tallies.from_counts([6, 4])
+  expect whole.ladder([3, 11], edit rng) fails :size_out_of_range(11, 10)
+  expect whole.ladder([3, 4, 11], edit rng) fails :rung_too_large(1)
+  expect rng.stand_in() == random.new(1).stand_in()
+}

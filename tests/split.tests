@@ -41,6 +41,13 @@ test "the first of the even parts get the units that are left over" {
   expect whole.split_evenly(1, edit rng).map(part => part.to_map()) == [whole.to_map()]
 }
 
+test "a part may be empty or the whole table, which uses no random numbers" {
+  var rng = random.new(1)
+  parts = tallies.from_counts([6, 4]).split([0, 10, 0], edit rng)
+  expect parts.map(part => part.counts) == [[0, 0], [6, 4], [0, 0]]
+  expect rng.stand_in() == random.new(1).stand_in()
+}
+
 test "a table with no units can be split into no parts" {
   var rng = random.new(1)
   expect tallies.from_counts(List.filled(each(0, 3), 0)).split([], edit rng).is_empty()
@@ -54,6 +61,12 @@ test "a split that would lose or invent units is refused" {
   expect whole.split([], edit rng) fails :wrong_sum_of_sizes(10)
   expect whole.split([-1, 10, 1], edit rng) fails :size_out_of_range(-1, 10)
   expect whole.split_evenly(each(0, -1), edit rng) fails :no_parts
+}
+
+test "the first size that's out of range is refused, even if the sizes add up" {
+  var rng = random.new(1)
+  expect tallies.from_counts([6, 4]).split([11, -1], edit rng) fails :size_out_of_range(11, 10)
+  expect rng.stand_in() == random.new(1).stand_in()
 }
 
 test "sizes whose sum would wrap around to the total are refused" {

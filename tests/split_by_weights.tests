@@ -45,8 +45,22 @@ test "a weight that's too small to change the sum still gets its share" {
   expect 50 < parts[light].total < 150
 }
 
+test "a weight of -0.0 gives an empty part, which uses no random numbers" {
+  var rng = random.new(1)
+  parts = tallies.from_counts([6, 4]).split_by_weights([-0.0, 2.0], edit rng)
+  expect parts.map(part => part.counts) == [[0, 0], [6, 4]]
+  expect rng.stand_in() == random.new(1).stand_in()
+}
+
 test "a weight that's negative or isn't finite is refused" {
   var rng = random.new(1)
   weight = each(-1.0, F64.nan(), F64.infinity())
   expect tallies.from_counts([2, 3]).split_by_weights([1.0, weight], edit rng) fails :bad_weight(1)
+}
+
+test "a bad weight is refused as that, even if no weight is positive" {
+  var rng = random.new(1)
+  whole = tallies.from_counts([6, 4])
+  expect whole.split_by_weights([0.0, F64.nan()], edit rng) fails :bad_weight(1)
+  expect rng.stand_in() == random.new(1).stand_in()
 }

@@ -22,6 +22,12 @@ test "0 keeps nothing, and 1 keeps everything" (amounts: List<Amount>, seed: u64
   expect whole.thin(1.0, edit rng).to_map() == whole.to_map()
 }
 
+test "-0.0 keeps nothing, and uses no random numbers" {
+  var rng = random.new(1)
+  expect tallies.from_counts([6, 4]).thin(-0.0, edit rng).counts == [0, 0]
+  expect rng.stand_in() == random.new(1).stand_in()
+}
+
 test "a thinning is as likely as one that tosses a coin for each unit" {
   probability = each(0.1, 0.5, 0.8)
   whole = tallies.from_counts([3, 0, 1, 5, 2])
