@@ -3,15 +3,10 @@
 
 import random
 import tallies { Tally }
+import ./checks { insist }
 
 const categories = 1_000_000
 const time_limit = 2s
-
-data BrokenRule { rule: Text }
-
-fn insist(rule: Str, holds: Bool) {
-  if not holds { fail BrokenRule { rule } }
-}
 
 fn words(counts: [Int]) -> Tally<Text> {
   var named = Map<Text, Int>()

@@ -1,9 +1,9 @@
 // Takes 5,000 samples, each with 500 of 200,000 categories, from their tables to a split. It has to
 // take under 10 seconds and 1 GB, with the input.
 
-import io
 import random { Rng }
 import tallies { Study, Tally }
+import ./checks { insist, peak_memory }
 
 const samples = 5000
 const categories = 200_000
@@ -11,12 +11,6 @@ const held = 500
 const depth = 10_000
 const time_limit = 10s
 const memory_limit = 1_000_000_000
-
-data BrokenRule { rule: Text }
-
-fn insist(rule: Str, holds: Bool) {
-  if not holds { fail BrokenRule { rule } }
-}
 
 // Returns a table of about 100,000 units.
 fn site(edit rng: Rng) -> Tally<Text> {
@@ -30,13 +24,6 @@ fn site(edit rng: Rng) -> Tally<Text> {
 
 fn units_in(study: Study<Text>, sample: Str) -> Int {
   (study.non_empty(sample) else panic("no sample is dropped")).sum(((_, count)) => count)
-}
-
-// Returns the most bytes that the program has held, or none if the system doesn't say.
-fn peak_memory() -> Int? {
-  status = io.read("/proc/self/status") catch io.Error { reason: :missing, .. } { return none }
-  line = try status.split('\n').first_where(line => line.starts_with("VmHWM:"))
-  1024 * (try (try line.words().get(1)).to_int())
 }
 
 fn main() {

@@ -1,23 +1,11 @@
 // Runs every draw on a million categories that hold the largest total that's allowed.
 
 import random
-import tallies { Tally }
+import tallies
+import ../tests/support/rules { adds_back, is_contained }
+import ./checks { insist }
 
 const categories = 1_000_000
-
-data BrokenRule { rule: Text }
-
-fn insist(rule: Str, holds: Bool) {
-  if not holds { fail BrokenRule { rule } }
-}
-
-fn is_contained(part: Tally<Int>, whole: Tally<Int>) -> Bool {
-  categories.all_below(at => 0 <= part.counts[at] <= whole.counts[at])
-}
-
-fn adds_back(parts: [Tally<Int>], whole: Tally<Int>) -> Bool {
-  categories.all_below(at => parts.sum(part => part.counts[at]) == whole.counts[at])
-}
 
 fn main() {
   var rng = random.new(1)

@@ -2,12 +2,7 @@
 
 import random
 import tallies
-
-data BrokenRule { rule: Text }
-
-fn insist(rule: Str, holds: Bool) {
-  if not holds { fail BrokenRule { rule } }
-}
+import ./checks { insist }
 
 fn main() {
   var rng = random.new(1)

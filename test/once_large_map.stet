@@ -1,18 +1,12 @@
 // Draws from small tables whose maps were once large, and reads the draws back.
 
-import io
 import random
 import tallies
+import ./checks { insist, peak_memory }
 
 const most_words = 2_000_000
 const time_limit = 2s
 const memory_limit = 300_000_000
-
-data BrokenRule { rule: Text }
-
-fn insist(rule: Str, holds: Bool) {
-  if not holds { fail BrokenRule { rule } }
-}
 
 // What was done to a map before it came to hold just its words.
 type Past = removed | cleared | reserved
@@ -30,13 +24,6 @@ fn words(count: Int, past: Past) -> Map<Text, Int> {
   for at in reverse count..counts.size { counts.swap_remove("w{at}") }
   for at in 0..count { counts["w{at}"] = 1_000_000 }
   counts
-}
-
-// Returns the most bytes that the program has held, or none if the system doesn't say.
-fn peak_memory() -> Int? {
-  status = io.read("/proc/self/status") catch io.Error { reason: :missing, .. } { return none }
-  line = try status.split('\n').first_where(line => line.starts_with("VmHWM:"))
-  1024 * (try (try line.words().get(1)).to_int())
 }
 
 fn read_many_polls() {

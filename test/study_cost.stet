@@ -4,14 +4,9 @@
 
 import random { Rng }
 import tallies { Study }
+import ./checks { insist }
 
 const time_limit = 20s
-
-data BrokenRule { rule: Text }
-
-fn insist(rule: Str, holds: Bool) {
-  if not holds { fail BrokenRule { rule } }
-}
 
 fn counts_in(study: Study<Int>, sample: Str) -> List<(Int, Int)> {
   study.non_empty(sample) else panic("no sample is dropped")

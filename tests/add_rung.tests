@@ -2,7 +2,8 @@ import random
 import tallies { BadRung, Tally }
 import ../sampling/fairness { follows, follows_bell }
 import ./by_hand { every_ladder }
-import ./inputs { Amount, is_contained, table_of }
+import ./inputs { Amount, table_of }
+import ./support/rules { is_contained }
 import ./studies { tally_of }
 
 // Makes a table afresh, as a user does from saved counts.

@@ -1,4 +1,4 @@
-// Generated tables and sizes, of every magnitude that an Int can hold, and checks of what is drawn.
+// Generated tables and sizes, of every magnitude that an Int can hold.
 
 import tallies { Tally }
 
@@ -17,14 +17,4 @@ pub fn shares_of(limit: Int, amounts: [Amount]) -> List<Int> {
 
 pub fn table_of(amounts: [Amount]) -> Tally<Int> {
   tallies.from_counts(shares_of(Int.max_value(), amounts))
-}
-
-pub fn is_contained(part: Tally<Int>, whole: Tally<Int>) -> Bool {
-  part.categories() == whole.categories()
-    and whole.categories().all(at => 0 <= part.counts[at] <= whole.counts[at])
-}
-
-pub fn adds_back(parts: [Tally<Int>], whole: Tally<Int>) -> Bool {
-  parts.all(part => is_contained(part, whole))
-    and whole.categories().all(at => parts.sum(part => part.counts[at]) == whole.counts[at])
 }

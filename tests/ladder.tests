@@ -2,7 +2,8 @@ import random
 import tallies
 import ../sampling/fairness { follows }
 import ./by_hand { Piles, every_deal }
-import ./inputs { Amount, is_contained, table_of }
+import ./inputs { Amount, table_of }
+import ./support/rules { is_contained }
 
 test "each rung has its size, and fits in the one above" (
   amounts: List<Amount>,

@@ -2,7 +2,8 @@ import random
 import tallies
 import ../sampling/fairness { follows }
 import ./by_hand { every_deal }
-import ./inputs { Amount, adds_back, shares_of, table_of }
+import ./inputs { Amount, shares_of, table_of }
+import ./support/rules { adds_back }
 
 test "the parts have their sizes, and add back" (
   amounts: List<Amount>,

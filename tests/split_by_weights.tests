@@ -2,7 +2,8 @@ import random
 import tallies
 import ../sampling/fairness { follows }
 import ./by_hand { every_deal }
-import ./inputs { Amount, adds_back, table_of }
+import ./inputs { Amount, table_of }
+import ./support/rules { adds_back }
 
 test "the parts add back, whatever the weights" (
   amounts: List<Amount>,

@@ -2,7 +2,8 @@ import random
 import tallies
 import ../sampling/fairness { follows, follows_bell }
 import ./by_hand { every_deal }
-import ./inputs { Amount, is_contained, table_of }
+import ./inputs { Amount, table_of }
+import ./support/rules { is_contained }
 
 test "a subsample has its size, and fits in its table" (
   amounts: List<Amount>,

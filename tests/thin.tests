@@ -2,7 +2,8 @@ import random
 import tallies
 import ../sampling/fairness { follows, follows_bell }
 import ./by_hand { every_deal }
-import ./inputs { Amount, is_contained, table_of }
+import ./inputs { Amount, table_of }
+import ./support/rules { is_contained }
 
 test "a thinning fits in its table" (amounts: List<Amount>, probability: F64, seed: u64) {
   var rng = random.new(seed)
