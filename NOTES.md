@@ -9,7 +9,7 @@ None.
 3. Each rung of a ladder is contained in the one above it, and the first in the original. That still holds once a rung is added, and the rungs that were there come back unchanged, in their order.
 4. Draws are fair, from a table or a study: a result is as likely as it would be if every unit were listed and drawn by hand, however large the counts are. A ladder with an added rung is as likely as one that was drawn with all of its sizes at once, whether the generator is carried on, is new, or starts again from the seed that drew any of its rungs. Any other draw from a saved result needs a seed that the result wasn't drawn with.
 5. Cost never grows with units. The time that a table's draw takes depends on its number of categories. Once a table is made, the time and memory to draw from it and read it back don't depend on what its map once held. A study's memory, and the time to draw from it, grow with its samples plus its categories plus its non-zero counts, and never with samples times categories. Reading a sample's non-empty categories costs only as much as there are of them.
-6. A seed keeps its draws from version to version, for tables and for studies. A generator in a given state gives the draws that tests/plain.tests does, and is left in the same state. That keeps a draw on one core. The owner let an added rung's draws change once, and README.md has to say so.
+6. A seed keeps its draws from version to version, for tables and for studies. A generator in a given state gives the draws that tests/support/plain.tests does, and is left in the same state. That keeps a draw on one core. The owner let an added rung's draws change once, and README.md has to say so.
 
 ## Other rules
 Tables:

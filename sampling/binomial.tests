@@ -1,5 +1,5 @@
-import ../tests/inputs { Amount }
-import ../tests/plain
+import ../tests/support/inputs { Amount }
+import ../tests/support/plain
 import ./fairness { follows, follows_bell, ln_choose, weights_from }
 import ./outline { flaws, follows_series }
 import ./tries { aimed }

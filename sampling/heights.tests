@@ -1,4 +1,4 @@
-import ../tests/inputs { Amount }
+import ../tests/support/inputs { Amount }
 import ./fairness { ln_choose, weights_from }
 import ./quick { narrow_variance }
 import ./urns { Urn, least }

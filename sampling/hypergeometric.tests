@@ -1,4 +1,4 @@
-import ../tests/inputs { Amount }
+import ../tests/support/inputs { Amount }
 import ./fairness { follows, follows_bell, ln_choose, weights_from }
 import ./outline { flaws, follows_series }
 import ./urns { Urn }

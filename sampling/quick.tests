@@ -1,5 +1,5 @@
-import ../tests/inputs { Amount }
-import ../tests/plain
+import ../tests/support/inputs { Amount }
+import ../tests/support/plain
 import ./tries { aimed, rigged }
 import ./urns { Urn }
 

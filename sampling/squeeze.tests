@@ -1,7 +1,7 @@
 // A verdict that's wrong for a sliver of tries would be too rare for random draws to find, so each
 // count is checked against its exact chance, at the worst level of every band.
 
-import ../tests/inputs { Amount }
+import ../tests/support/inputs { Amount }
 import ./quick { largest_mean }
 import ./urns { Urn, least }
 

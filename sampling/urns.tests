@@ -1,6 +1,6 @@
 // Hypergeometric draws of every shape, and their exact chances, worked out a step at a time.
 
-import ../tests/inputs { Amount }
+import ../tests/support/inputs { Amount }
 import ./hypergeometric { few_units }
 import ./quick { largest_mean }
 

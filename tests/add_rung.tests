@@ -1,10 +1,9 @@
 import random
 import tallies { BadRung, Tally }
 import ../sampling/fairness { follows, follows_bell }
-import ./by_hand { every_ladder }
-import ./inputs { Amount, table_of }
+import ./support/by_hand { every_ladder }
+import ./support/inputs { Amount, table_of, tally_of }
 import ./support/rules { is_contained }
-import ./studies { tally_of }
 
 // Makes a table afresh, as a user does from saved counts.
 fn saved(counts: [Int]) -> Tally<Text> {

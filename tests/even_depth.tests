@@ -1,9 +1,9 @@
 import random
 import tallies { IfShallow, Study, from_tables }
 import ../sampling/fairness { follows }
-import ./by_hand { every_deal }
-import ./inputs { Amount }
-import ./studies { Grid, Sighting, counts_of, grid_of, tables_of, tally_of, three_sites }
+import ./support/by_hand { every_deal }
+import ./support/grids { Grid, counts_of, grid_of }
+import ./support/inputs { Amount, Sighting, tables_of, tally_of, three_sites }
 
 fn gut_and_skin() -> Study<Text> {
   from_tables([

@@ -1,8 +1,8 @@
 import random
 import tallies
 import ../sampling/fairness { follows }
-import ./by_hand { Piles, every_deal }
-import ./inputs { Amount, table_of }
+import ./support/by_hand { Piles, every_deal }
+import ./support/inputs { Amount, table_of }
 import ./support/rules { is_contained }
 
 test "each rung has its size, and fits in the one above" (

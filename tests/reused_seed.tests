@@ -3,7 +3,7 @@
 import random { Rng }
 import tallies { Tally }
 import ../sampling/fairness { follows, follows_bell }
-import ./by_hand { every_ladder }
+import ./support/by_hand { every_ladder }
 
 const seeds = 100_000
 

@@ -1,7 +1,7 @@
 import random { Rng }
 import tallies { Tally }
-import ./inputs { Amount, Shift, table_of }
-import ./plain
+import ./support/inputs { Amount, Shift, table_of }
+import ./support/plain
 
 // Whether every kind of draw comes out as it does the plain way. The last draws
 // are from a part and a rung, since a drawn table has to be as good as one that a user made.

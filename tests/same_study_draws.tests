@@ -1,12 +1,8 @@
 import random { Rng }
 import tallies { Study, from_tables }
-import ./inputs { Amount }
-import ./plain { Rows }
-import ./studies { Sighting, tables_of, tally_of }
-
-fn rows_of(study: Study<Text>) -> Rows {
-  study.sample_names().map(name => (study.table_of(name) else panic("it's there")).counts)
-}
+import ./support/grids { counts_of, rows_of }
+import ./support/inputs { Amount, Sighting, tables_of, tally_of }
+import ./support/plain
 
 // Whether every kind of draw comes out as it does the plain way.
 fn draws_plainly(study: Study<Text>, size: Int, seed: u64) -> Bool {
@@ -79,7 +75,7 @@ fn digest_of(call: Call) -> u64 {
       :split_by_weights => study.split_by_weights([0.3, 0.0, chance, 0.3], edit rng)
     }
 
-    for count in drawn.flat_map(rows_of).join([]) { digest = digest *% 31 +% u64(count) }
+    for count in drawn.flat_map(counts_of) { digest = digest *% 31 +% u64(count) }
     digest ^= rng.next()
   }
 

@@ -1,8 +1,8 @@
 import random
 import tallies
 import ../sampling/fairness { follows }
-import ./by_hand { every_deal }
-import ./inputs { Amount, shares_of, table_of }
+import ./support/by_hand { every_deal }
+import ./support/inputs { Amount, shares_of, table_of }
 import ./support/rules { adds_back }
 
 test "the parts have their sizes, and add back" (

@@ -1,8 +1,8 @@
 import random
 import tallies
 import ../sampling/fairness { follows }
-import ./by_hand { every_deal }
-import ./inputs { Amount, table_of }
+import ./support/by_hand { every_deal }
+import ./support/inputs { Amount, table_of }
 import ./support/rules { adds_back }
 
 test "the parts add back, whatever the weights" (

@@ -1,7 +1,8 @@
 import random
 import tallies { StudyRefusal, from_tables }
-import ./plain
-import ./studies { Grid, Sighting, grid_of, tables_of, tally_of, three_sites }
+import ./support/grids { Grid, grid_of }
+import ./support/inputs { Sighting, tables_of, tally_of, three_sites }
+import ./support/plain
 
 test "a study lines its tables up by name" {
   study = three_sites()

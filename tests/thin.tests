@@ -1,8 +1,8 @@
 import random
 import tallies
 import ../sampling/fairness { follows, follows_bell }
-import ./by_hand { every_deal }
-import ./inputs { Amount, table_of }
+import ./support/by_hand { every_deal }
+import ./support/inputs { Amount, table_of }
 import ./support/rules { is_contained }
 
 test "a thinning fits in its table" (amounts: List<Amount>, probability: F64, seed: u64) {

@@ -1,9 +1,9 @@
 import random
 import tallies { Study, from_tables }
 import ../sampling/fairness { follows, follows_bell }
-import ./by_hand { every_deal }
-import ./inputs { Amount }
-import ./studies { Grid, Sighting, counts_of, grid_of, tables_of, tally_of, three_sites }
+import ./support/by_hand { every_deal }
+import ./support/grids { Grid, counts_of, grid_of }
+import ./support/inputs { Amount, Sighting, tables_of, tally_of, three_sites }
 
 fn has_three_empty_samples(study: Study<Text>) -> Bool {
   grid_of(study) == Grid { ..grid_of(three_sites()), rows: List.filled(3, List.filled(5, 0)) }

@@ -5,7 +5,7 @@ import random
 import tallies
 import ../sampling/binomial
 import ../sampling/quick
-import ./inputs { Amount, Shift }
+import ./support/inputs { Amount, Shift }
 
 const categories = 1000
 

@@ -5,7 +5,7 @@
 // test. Only the logarithms are shared. Those have one right answer, which their own tests check.
 
 import random { Rng }
-import ../sampling/logarithms { factorial_bend, ln_ratio }
+import ../../sampling/logarithms { factorial_bend, ln_ratio }
 
 pub fn subsample(counts: [Int], size: Int, edit rng: Rng) -> List<Int> {
   if size == 0 { return List.filled(counts.size, 0) }

@@ -1,41 +1,8 @@
-// Studies for the tests, and a slow model of one, which keeps every sample's count of every
-// category.
+// A slow model of a study, which keeps every sample's count of every category, and the ways to read
+// a real one's counts.
 
 import tallies { Study, Tally }
-import ./inputs { Amount }
-
-pub type Tables = List<(Text, Tally<Text>)>
-
-pub fn tally_of(counts: [(Text, Int)]) -> Tally<Text> { tallies.from_map(Map.of_pairs(counts)) }
-
-pub fn three_sites() -> Study<Text> {
-  tallies.from_tables([
-    ("gut", tally_of([("a", 5), ("b", 0), ("c", 3)])),
-    ("skin", tally_of([("d", 2), ("a", 1)])),
-    ("soil", tally_of([("c", 4), ("e", 0), ("d", 6)])),
-  ])
-}
-
-// With so few categories, generated samples often share some, in different orders.
-pub type Species = ant | bee | cod | doe | eel | fox
-pub data Sighting { species: Species, amount: Amount }
-
-// Returns a table for each list of sightings. They add up to at most `limit`.
-pub fn tables_of(samples: [List<Sighting>], limit: Int) -> Tables {
-  var tables = Tables(), room = limit
-  for at, sightings in samples {
-    var counts = Map<Text, Int>()
-    for sighting in sightings {
-      count = sighting.amount.up_to(room)
-      counts.get_or_insert(sighting.species.name, 0) += count
-      room -= count
-    }
-
-    tables.push(("site {at}", tallies.from_map(counts)))
-  }
-
-  tables
-}
+import ./inputs { Tables }
 
 // There's a row for each sample, with a count for each category.
 pub data Grid { samples: List<Text>, categories: List<Text>, rows: List<List<Int>> }
@@ -62,10 +29,13 @@ pub fn Grid.is_within(self, whole: Grid) -> Bool {
   })
 }
 
-// Returns every sample's count of every category, one sample after another.
-pub fn counts_of(study: Study<Text>) -> List<Int> {
-  study.sample_names().flat_map(name => (study.table_of(name) else panic("it's there")).counts)
+// Returns each sample's count of every category.
+pub fn rows_of(study: Study<Text>) -> List<List<Int>> {
+  study.sample_names().map(name => (study.table_of(name) else panic("it's there")).counts)
 }
+
+// Returns the rows one after another, as if they were one table's counts.
+pub fn counts_of(study: Study<Text>) -> List<Int> { rows_of(study).join([]) }
 
 // Returns what a study holds. Every other way to read it has to agree.
 pub fn grid_of(study: Study<Text>) -> Grid {
