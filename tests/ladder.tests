@@ -1,7 +1,7 @@
 import random
 import tallies
 import ../sampling/fairness { follows }
-import ./support/by_hand { Piles, every_deal }
+import ./support/by_hand { every_ladder }
 import ./support/inputs { Amount, table_of }
 import ./support/rules { is_contained }
 
@@ -20,16 +20,9 @@ test "each rung has its size, and fits in the one above" (
   }
 }
 
-// The first pile is the units that reach the lower rung, and the second those that stop at the
-// upper.
-fn rungs_of_five_and_two(piles: Piles) -> Piles? {
-  if piles[0].sum() != 2 or piles[1].sum() != 3 { return none }
-  [List.filled_by(piles[0].size, at => piles[0][at] + piles[1][at]), piles[0]]
-}
-
 test "a ladder is as likely as one that's picked by hand" {
   whole = tallies.from_counts([3, 1, 4])
-  weights = every_deal(whole.counts, [1.0, 1.0, 1.0], rungs_of_five_and_two)
+  weights = every_ladder(whole.counts, [5, 2])
   expect follows(weights, (edit rng) => whole.ladder([5, 2], edit rng).map(rung => rung.counts))
 }
 
