@@ -3,29 +3,37 @@ import tallies { Tally }
 import ./support/inputs { Amount, Shift, table_of }
 import ./support/plain
 
-// Whether every kind of draw comes out as it does the plain way. The last draws
-// are from a part and a rung, since a drawn table has to be as good as one that a user made.
-fn draws_plainly(whole: Tally<Int>, size: Int, seed: u64) -> Bool {
+// Expects every kind of draw to come out as it does the plain way. The generators are compared
+// after each call, so that the first line to fail is that of the call at fault.
+fn expect_plain_draws(whole: Tally<Int>, size: Int, seed: u64) {
   var rng = random.new(seed), again = random.new(seed)
-  rung_sizes = [size, size / 2, size / 50]
-  part_sizes = [size / 3, whole.total - size, size - size / 3]
+  expect whole.subsample(size, edit rng).counts == plain.subsample(whole.counts, size, edit again)
+  expect rng.stand_in() == again.stand_in()
 
-  sample = whole.subsample(size, edit rng)
+  rung_sizes = [size, size / 2, size / 50]
   rungs = whole.ladder(rung_sizes, edit rng)
+  expect rungs.map(rung => rung.counts) == plain.ladder(whole.counts, rung_sizes, edit again)
+  expect rng.stand_in() == again.stand_in()
+
+  part_sizes = [size / 3, whole.total - size, size - size / 3]
   parts = whole.split(part_sizes, edit rng)
-  sample.counts == plain.subsample(whole.counts, size, edit again)
-    and rungs.map(rung => rung.counts) == plain.ladder(whole.counts, rung_sizes, edit again)
-    and parts.map(part => part.counts) == plain.split(whole.counts, part_sizes, edit again)
-    and [parts[0], parts[2], rungs[1]].all(drawn => {
-      drawn.subsample(drawn.total / 2, edit rng).counts
-        == plain.subsample(drawn.counts, drawn.total / 2, edit again)
-    })
-    and whole.split_evenly(3, edit rng).map(part => part.counts)
-      == plain.split_evenly(whole.counts, 3, edit again)
-    and rng.stand_in() == again.stand_in()
-    and adds_rungs_plainly(whole, [size / 2, size / 50, size, size / 3, size / 5, size / 2], seed)
-    and thins_plainly(whole, F64(size) / F64(max(whole.total, 1)), seed)
-    and splits_plainly(whole, [F64(size), 1.0, F64(whole.total - size)], seed)
+  expect parts.map(part => part.counts) == plain.split(whole.counts, part_sizes, edit again)
+  expect rng.stand_in() == again.stand_in()
+
+  // A drawn table has to be as good as one that a user made.
+  for drawn in [parts[0], parts[2], rungs[1]] {
+    half = drawn.total / 2
+    expect drawn.subsample(half, edit rng).counts == plain.subsample(drawn.counts, half, edit again)
+    expect rng.stand_in() == again.stand_in()
+  }
+
+  thirds = whole.split_evenly(3, edit rng)
+  expect thirds.map(part => part.counts) == plain.split_evenly(whole.counts, 3, edit again)
+  expect rng.stand_in() == again.stand_in()
+
+  expect adds_rungs_plainly(whole, [size / 2, size / 50, size, size / 3, size / 5, size / 2], seed)
+  expect thins_plainly(whole, F64(size) / F64(max(whole.total, 1)), seed)
+  expect splits_plainly(whole, [F64(size), 1.0, F64(whole.total - size)], seed)
 }
 
 fn adds_rungs_plainly(whole: Tally<Int>, sizes: [Int], seed: u64) -> Bool {
@@ -80,8 +88,9 @@ test "any weights split plainly" (amounts: List<Amount>, numbers: List<Amount>, 
 test "a generated table draws plainly" (amounts: List<Amount>, amount: Amount, seed: u64) {
   whole = table_of(amounts)
   size = amount.up_to(whole.total)
-  expect draws_plainly(whole, size, seed) and draws_plainly(whole, whole.total - size, seed)
-  expect draws_plainly(whole, whole.total / 2, seed)
+  expect_plain_draws(whole, size, seed)
+  expect_plain_draws(whole, whole.total - size, seed)
+  expect_plain_draws(whole, whole.total / 2, seed)
 }
 
 test "a table whose counts are of one magnitude draws plainly" (
@@ -92,21 +101,21 @@ test "a table whose counts are of one magnitude draws plainly" (
 ) {
   var rng = random.new(seed)
   whole = tallies.from_counts(List.filled_by(categories, _ => Int(rng.next() >> shift) / 256))
-  expect draws_plainly(whole, amount.up_to(whole.total), seed)
-  expect draws_plainly(whole, whole.total / 3, seed)
+  expect_plain_draws(whole, amount.up_to(whole.total), seed)
+  expect_plain_draws(whole, whole.total / 3, seed)
 }
 
 test "a draw that turns on the last bit of a variance is the plain one" {
   var rng = random.new(256)
   whole = tallies.from_counts(List.filled_by(95, _ => Int(rng.next() >> 1) / 256))
-  expect draws_plainly(whole, whole.total / 3, 256)
+  expect_plain_draws(whole, whole.total / 3, 256)
 }
 
 test "a table of any length draws plainly" {
   var rng = random.new(1)
   for categories in 0..300 {
     whole = tallies.from_counts(List.filled_by(categories, _ => rng.below(3) * rng.below(200)))
-    expect draws_plainly(whole, whole.total / 3, rng.next())
+    expect_plain_draws(whole, whole.total / 3, rng.next())
   }
 }
 
@@ -117,14 +126,14 @@ test "a few units are drawn plainly from many categories" {
     Int(rng.chance(share_held)) * rng.between(1, 3)
   }))
 
-  for size in 0..=min(whole.total, 8) { expect draws_plainly(whole, size, rng.next()) }
+  for size in 0..=min(whole.total, 8) { expect_plain_draws(whole, size, rng.next()) }
 }
 
 test "words draw plainly" {
   var rng = random.new(1), counts = List.filled_by(3000, rank => 1_500_000 / (rank + 1))
   rng.shuffle(edit counts)
   whole = tallies.from_counts(counts)
-  expect draws_plainly(whole, whole.total / each(1, 2, 10, 100, 3000, 1_000_000), 2)
+  expect_plain_draws(whole, whole.total / each(1, 2, 10, 100, 3000, 1_000_000), 2)
 }
 
 test "genes draw plainly" {
@@ -133,14 +142,14 @@ test "genes draw plainly" {
     if rng.chance(0.4) { 0 } else { (3.5 + 2.8 * rng.normal()).exp().ceil().to_int_clamped() }
   }))
 
-  expect draws_plainly(whole, whole.total / 30 * each(1, 10, 29), 2)
+  expect_plain_draws(whole, whole.total / 30 * each(1, 10, 29), 2)
 }
 
 test "votes draw plainly" {
   var rng = random.new(1)
   var counts = [81_000_000, 74_000_000, 3_500_000, 1_100_000, 350_000, 60_000, 5000, 300]
   for _ in 0..2000 {
-    expect draws_plainly(tallies.from_counts(counts), 1000, rng.next())
+    expect_plain_draws(tallies.from_counts(counts), 1000, rng.next())
     rng.shuffle(edit counts)
   }
 }

@@ -4,21 +4,30 @@ import ./support/grids { counts_of, rows_of }
 import ./support/inputs { Amount, Sighting, tables_of, tally_of }
 import ./support/plain
 
-// Whether every kind of draw comes out as it does the plain way.
-fn draws_plainly(study: Study<Text>, size: Int, seed: u64) -> Bool {
+// Expects every kind of draw to come out as it does the plain way. The generators are compared
+// after each call, so that the first line to fail is that of the call at fault.
+fn expect_plain_draws(study: Study<Text>, size: Int, seed: u64) {
   var rng = random.new(seed), again = random.new(seed)
   (rows, depth) = (rows_of(study), size / max(study.depths.counts.size, 1))
+  (dropped, _) = study.even_depth(depth, :drop, edit rng)
+  expect rows_of(dropped) == plain.even_depth(rows, depth, false, edit again)
+  expect rng.stand_in() == again.stand_in()
+
+  (kept, _) = study.even_depth(depth, :keep, edit rng)
+  expect rows_of(kept) == plain.even_depth(rows, depth, true, edit again)
+  expect rng.stand_in() == again.stand_in()
+
+  expect rows_of(study.subsample(size, edit rng)) == plain.subsample_study(rows, size, edit again)
+  expect rng.stand_in() == again.stand_in()
+
   chance = F64(size) / F64(max(study.total, 1))
+  expect rows_of(study.thin(chance, edit rng)) == plain.thin_study(rows, chance, edit again)
+  expect rng.stand_in() == again.stand_in()
+
   weights = [chance, 0.0, 0.5, 0.25]
-  rows_of(study.even_depth(depth, :drop, edit rng).0)
-      == plain.even_depth(rows, depth, false, edit again)
-    and rows_of(study.even_depth(depth, :keep, edit rng).0)
-      == plain.even_depth(rows, depth, true, edit again)
-    and rows_of(study.subsample(size, edit rng)) == plain.subsample_study(rows, size, edit again)
-    and rows_of(study.thin(chance, edit rng)) == plain.thin_study(rows, chance, edit again)
-    and study.split_by_weights(weights, edit rng).map(rows_of)
-      == plain.split_study(rows, weights, edit again)
-    and rng.stand_in() == again.stand_in()
+  parts = study.split_by_weights(weights, edit rng)
+  expect parts.map(rows_of) == plain.split_study(rows, weights, edit again)
+  expect rng.stand_in() == again.stand_in()
 }
 
 // Returns a study whose samples have up to `width` of 300 categories, in no order.
@@ -32,15 +41,15 @@ fn scattered(samples: Int, width: Int, shift: Int, edit rng: Rng) -> Study<Text>
 
 test "a generated study draws plainly" (samples: List<List<Sighting>>, amount: Amount, seed: u64) {
   study = from_tables(tables_of(samples, each(200, Int.max_value())))
-  expect draws_plainly(study, each(amount.up_to(study.total), study.total / 2), seed)
+  expect_plain_draws(study, each(amount.up_to(study.total), study.total / 2), seed)
 }
 
 test "a study with many samples and cells draws plainly, and so does one that was drawn from it" {
   var rng = random.new(1)
   study = scattered(70, 200, each(20, 55, 62), edit rng)
-  expect draws_plainly(study, study.total / 3, 2)
+  expect_plain_draws(study, study.total / 3, 2)
   for drawn in [study.subsample(5000, edit rng), study.split_by_weights([9.0, 1.0], edit rng)[1]] {
-    expect draws_plainly(drawn, drawn.total / 3, 2)
+    expect_plain_draws(drawn, drawn.total / 3, 2)
   }
 }
 
