@@ -1,0 +1,156 @@
+// A ladder: subsamples of one table, each drawn from the one above it.
+
+part of tallies
+
+// The first rung that keeps a list of tables from being a ladder. Its position counts from 0.
+pub data BadRung { position: Int }
+
+pub BadRung is Shown {
+  fn text(self) -> Text {
+    "the rung at position {@position} has to have the same categories as the table above it, "
+      + "in the same order, and no more of any"
+  }
+}
+
+// Returns a subsample of each size, each drawn from the one before it, so the largest size has to
+// come first. Taken by itself, every rung is a fair subsample of this table.
+pub fn Tally.ladder(self, sizes: [Int], edit rng: Rng) -> List<Tally<Category>> fails Refusal {
+  claim never panics except ["deep recursion"]
+  claim succeeds
+    == every at, size in sizes { 0 <= size <= @total and (at == 0 or size <= sizes[at - 1]) }
+  claim if fails { identical(rng, old rng) }
+  claim draws_made() <= 2 * @counts.size * sizes.size
+  claim never uses Rng.next except [quick.draw, quick.is_left]
+  claim if succeeds { @are_subsamples(result, sizes) }
+  claim if succeeds {
+    every at in 1..result.size { result[at].is_within(result[at - 1]) }
+  }
+
+  for at, size in sizes {
+    @check_size(size)
+    if at > 0 and size > sizes[at - 1] { fail :rung_too_large(at) }
+  }
+
+  var rungs = List<Tally<Category>>()
+  for size in sizes {
+    invariant draws_made() <= 2 * @counts.size * rungs.size
+
+    rung = if rungs.last() is some(above) {
+      above.pick(size, edit rng)
+    } else {
+      @pick(size, edit rng)
+    }
+
+    rungs.push(rung)
+  }
+
+  rungs
+}
+
+// Returns a ladder of this table with one more rung, which goes after any that are as large. The
+// rungs may have been made afresh from saved counts. The result is as likely as a ladder that was
+// drawn with all of its sizes at once, even if `rng` starts again from a seed that drew a rung.
+pub fn Tally.add_rung(
+  self,
+  take rungs: List<Tally<Category>>,
+  size: Int,
+  edit rng: Rng,
+) -> List<Tally<Category>> fails Refusal | BadRung {
+  spec given = old rungs
+  spec as_large = given.count(rung => rung.total >= size)
+
+  claim never panics except ["deep recursion"]
+  claim succeeds == (0 <= size <= @total and @has_ladder(given))
+  claim if fails BadRung(bad) {
+    0 <= bad.position < given.size
+      and @has_ladder(given[..bad.position])
+      and not @has_ladder(given[..bad.position + 1])
+  }
+
+  claim if fails { identical(rng, old rng) }
+  claim if succeeds { identical(rng, after_one_number(old rng)) }
+  claim draws_made() <= 2 * @counts.size
+  claim never uses Rng.next except [quick.draw, quick.is_left, rung_seeds.generator]
+  claim if succeeds { result.size == given.size + 1 and @has_ladder(result) }
+  claim if succeeds {
+    result[as_large].total == size and result[as_large].is_within(self)
+  }
+
+  claim if succeeds {
+    every at, rung in given {
+      identical(result[if at < as_large { at } else { at + 1 }], rung)
+    }
+  }
+
+  @check_size(size)
+  for at, rung in rungs {
+    invariant @has_ladder(rungs[..at])
+    invariant every done in 0..at { rungs[done].is_within(self) }
+    invariant every done in 0..at {
+      every higher in 0..done { rungs[done].total <= rungs[higher].total }
+    }
+
+    if not @above(rungs, at).contains(rung) { fail BadRung { position: at } }
+  }
+
+  place = rungs.find_where(rung => rung.total < size) else rungs.size
+
+  // A ladder's sizes never rise, so all of the rungs that are as large come before that place.
+  prove every at, rung in rungs { (rung.total >= size) == (at < place) }
+  prove rungs[..place].count(rung => rung.total >= size) == place
+  prove rungs[place..].count(rung => rung.total >= size) == 0
+  prove as_large == place
+
+  above = @above(rungs, place)
+  added = if rungs.get(place) is some(below) {
+    var own_rng = rung_seeds.generator(size, above.counts, below.counts, edit rng)
+    above.pick_around(below, size, edit own_rng)
+  } else {
+    var own_rng = rung_seeds.generator(size, above.counts, [], edit rng)
+    above.pick(size, edit own_rng)
+  }
+
+  rungs.insert(place, added)
+  rungs
+}
+
+// Picks `size` units that include all of `core`'s, by choosing which of the others to leave out.
+fn Tally.pick_around(self, core: Tally<Category>, size: Int, edit rng: Rng) -> Tally<Category> {
+  proved require core.is_within(self), core.total <= size <= @total
+  claim result.total == size and result.is_within(self) and core.is_within(result)
+  claim draws_made() <= 2 * @counts.size
+
+  var others = self, kept = self
+  others.remove(core)
+  kept.remove(others.pick(units_left(@total, size), edit rng))
+  kept
+}
+
+// Returns the table that's just above this position, in a ladder of this one.
+fn Tally.above(self, rungs: [Tally<Category>], at: Size) -> read Tally<Category> {
+  if rungs.get(at - 1) is some(rung) { rung } else { self }
+}
+
+// Whether `part` has this table's categories, in the same order, and no more of any.
+fn Tally.contains(self, part: Tally<Category>) -> Bool {
+  claim result == part.is_within(self)
+
+  part.names.size == @names.size and @names.size.all_below(at => {
+    part.names.key_at(at) == @names.key_at(at)
+      and count_at(part.counts, at) <= count_at(@counts, at)
+  })
+}
+
+// Whether the first rung is within this table, and each of the others is within the one before it.
+pub spec fn Tally.has_ladder(self, rungs: [Tally<Category>]) -> Bool {
+  every at, rung in rungs {
+    rung.is_within(if at == 0 { self } else { rungs[at - 1] })
+  }
+}
+
+// What a generator becomes when it gives one number.
+spec fn after_one_number(rng: Rng) -> Rng {
+  var moved = rng
+  _ = moved.next()
+  moved
+}
