@@ -32,16 +32,10 @@ pub fn Tally.ladder(self, sizes: [Int], edit rng: Rng) -> List<Tally<Category>> 
   }
 
   var rungs = List<Tally<Category>>()
-  for size in sizes {
-    invariant draws_made() <= 2 * @counts.size * rungs.size
+  for at, size in sizes {
+    invariant rungs.size == at and draws_made() <= 2 * @counts.size * at
 
-    rung = if rungs.last() is some(above) {
-      above.pick(size, edit rng)
-    } else {
-      @pick(size, edit rng)
-    }
-
-    rungs.push(rung)
+    rungs.push(@above(rungs, at).pick(size, edit rng))
   }
 
   rungs
@@ -83,35 +77,64 @@ pub fn Tally.add_rung(
   }
 
   @check_size(size)
+  @check_ladder(rungs)
+  place = place_for(rungs, size)
+  added = @above(rungs, place).pick_between(rungs.get(place), size, edit rng)
+  rungs.insert(place, added)
+  rungs
+}
+
+fn Tally.check_ladder(self, rungs: [Tally<Category>]) fails BadRung {
+  claim succeeds == @has_ladder(rungs)
+  claim if fails BadRung(bad) {
+    0 <= bad.position < rungs.size
+      and @has_ladder(rungs[..bad.position])
+      and not @has_ladder(rungs[..bad.position + 1])
+  }
+
+  claim if succeeds {
+    sizes_never_rise(rungs) and every rung in rungs { rung.is_within(self) }
+  }
+
   for at, rung in rungs {
-    invariant @has_ladder(rungs[..at])
+    invariant @has_ladder(rungs[..at]) and sizes_never_rise(rungs[..at])
     invariant every done in 0..at { rungs[done].is_within(self) }
-    invariant every done in 0..at {
-      every higher in 0..done { rungs[done].total <= rungs[higher].total }
-    }
 
     if not @above(rungs, at).contains(rung) { fail BadRung { position: at } }
   }
+}
+
+// Returns the position for a new rung of this size, which is after all that are as large.
+fn place_for<Category: Key + Copy + Owned>(rungs: [Tally<Category>], size: Int) -> Size {
+  proved require sizes_never_rise(rungs)
+  claim result == rungs.count(rung => rung.total >= size)
+  claim every at, rung in rungs { (rung.total >= size) == (at < result) }
 
   place = rungs.find_where(rung => rung.total < size) else rungs.size
-
-  // A ladder's sizes never rise, so all of the rungs that are as large come before that place.
   prove every at, rung in rungs { (rung.total >= size) == (at < place) }
   prove rungs[..place].count(rung => rung.total >= size) == place
   prove rungs[place..].count(rung => rung.total >= size) == 0
-  prove as_large == place
+  place
+}
 
-  above = @above(rungs, place)
-  added = if rungs.get(place) is some(below) {
-    var own_rng = rung_seeds.generator(size, above.counts, below.counts, edit rng)
-    above.pick_around(below, size, edit own_rng)
-  } else {
-    var own_rng = rung_seeds.generator(size, above.counts, [], edit rng)
-    above.pick(size, edit own_rng)
-  }
+// Draws a rung to go just under this table, and over the rung `below` if there is one. It takes one
+// number from `rng`, to seed a generator of its own.
+fn Tally.pick_between(
+  self,
+  below: read Tally<Category>?,
+  size: Int,
+  edit rng: Rng,
+) -> Tally<Category> {
+  proved require 0 <= size <= @total
+  proved require if below is some(core) { core.is_within(self) and core.total <= size }
+  claim result.total == size and result.is_within(self)
+  claim if below is some(core) { core.is_within(result) }
+  claim identical(rng, after_one_number(old rng))
+  claim draws_made() <= 2 * @counts.size
 
-  rungs.insert(place, added)
-  rungs
+  var own_rng = rung_seeds.generator(size, @counts, below?.counts, edit rng)
+  core = below else return @pick(size, edit own_rng)
+  @pick_around(core, size, edit own_rng)
 }
 
 // Picks `size` units that include all of `core`'s, by choosing which of the others to leave out.
@@ -145,6 +168,13 @@ fn Tally.contains(self, part: Tally<Category>) -> Bool {
 pub spec fn Tally.has_ladder(self, rungs: [Tally<Category>]) -> Bool {
   every at, rung in rungs {
     rung.is_within(if at == 0 { self } else { rungs[at - 1] })
+  }
+}
+
+// Whether no rung is larger than any that's above it.
+spec fn sizes_never_rise<Category: Key + Copy + Owned>(rungs: [Tally<Category>]) -> Bool {
+  every at, rung in rungs {
+    every higher in 0..at { rung.total <= rungs[higher].total }
   }
 }
 

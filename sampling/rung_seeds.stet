@@ -6,11 +6,14 @@
 
 import random { Rng }
 
-// `above` and `below` are the counts on each side of the new rung. At the bottom, `below` is empty.
-pub fn generator(size: Int, above: [Int], below: [Int], edit rng: Rng) -> Rng {
+// `above` and `below` are the counts on each side of the new rung. The bottom one has none below.
+pub fn generator(size: Int, above: [Int], below: [Int]?, edit rng: Rng) -> Rng {
   var seed = mix(rng.next(), size)
   for count in above { seed = mix(seed, count) }
-  for count in below { seed = mix(seed, count) }
+  if below is some(counts) {
+    for count in counts { seed = mix(seed, count) }
+  }
+
   random.new(seed)
 }
 
