@@ -1,5 +1,10 @@
 // Says how many units of a sample fall on the left, when they're picked from two sides without
 // being put back.
+//
+// This is the full draw, which finds the exact mode and takes logarithms. The package's draws start
+// in quick.stet, and only come here in two cases: to `draw` for a huge mean, and to `try_once` for
+// a try that's in doubt. So only tests reach the code for few units. It's kept because they check
+// that this draw is fair at every size, and that the quick one agrees with it.
 
 import random { Rng }
 import ./logarithms { factorial_bend, ln_ratio }

@@ -1,7 +1,15 @@
-// Makes the same draw as hypergeometric.stet, from the same random numbers, in far less time.
+// Makes the same draw as hypergeometric.stet, which is called the full draw, from the same random
+// numbers and in far less time. Every hypergeometric draw of the package starts here.
 //
-// Each try is worked out roughly, in floats. If that leaves any doubt about which count it proposes
-// or whether the count is kept, hypergeometric.stet settles it.
+// If few units are on one side, or few are picked or unpicked, `draw` places those one at a time.
+// Otherwise `by_rejection` chooses among three ways to make tries until one is kept:
+//
+// - A huge mean is left to the full draw.
+// - A narrow peak goes to `by_heights`, which judges a try by heights.stet.
+// - Any other peak goes to `by_squeeze`, which judges a try by squeeze.stet.
+//
+// The last two work each try out roughly, in floats. If that leaves any doubt about which count it
+// proposes or whether the count is kept, hypergeometric.stet settles that one try.
 
 import random { Rng }
 import ./heights { Heights }
@@ -34,7 +42,7 @@ pub inline fn draw(left: Int, right: Int, size: Int, edit rng: Rng) -> Int {
   if fewest > few_units { return by_rejection(left, right, size, edit rng) }
 
   // The smallest of the four groups is placed a unit at a time. Which one that is can't be
-  // predicted, so it's chosen without a branch.
+  // predicted, so for speed it's chosen without a branch.
   is_sample = fewest == size
   is_side = (fewest == min(left, right)) & (not is_sample)
   marked = if is_side { size } else { left }
@@ -46,7 +54,7 @@ pub inline fn draw(left: Int, right: Int, size: Int, edit rng: Rng) -> Int {
   if is_sample | (fewest == left) { marked - missed } else { missed }
 }
 
-// Whether a draw of one unit falls on the left.
+// Whether a draw of one unit falls on the left. It's a quicker `draw` for a size of 1.
 pub inline fn is_left(left: Int, right: Int, edit rng: Rng) -> Bool {
   proved require left >= 0, right >= 0, 1 <= left + right <= Int.max_value()
   claim if result { left >= 1 } else { right >= 1 }
@@ -64,13 +72,35 @@ inline fn by_rejection(left: Int, right: Int, size: Int, edit rng: Rng) -> Int {
 
   shape = Shape.of(F64(left), F64(right), F64(size), F64(left + right - size))
   width = rejection.hat_width(shape.variance)
-  if shape.variance < narrow_variance or shape.mean > largest_mean {
-    // Passing a copy lets the caller's generator stay in registers.
+  is_huge = shape.mean > largest_mean
+  if shape.variance < narrow_variance or is_huge {
+    // This copy is for speed. Neither call is inlined, so passing the caller's own generator would
+    // keep it out of registers in every draw.
     var lent = rng
-    count = by_heights(left, right, size, shape.mean, width, edit lent)
+    count = if is_huge {
+      hypergeometric.draw(left, right, size, edit lent)
+    } else {
+      by_heights(left, right, size, shape.mean, width, edit lent)
+    }
+
     rng = lent
     return count
   }
+
+  by_squeeze(left, right, size, shape, width, edit rng)
+}
+
+// Draws from a wide peak.
+inline fn by_squeeze(
+  left: Int,
+  right: Int,
+  size: Int,
+  shape: Shape,
+  width: F64,
+  edit rng: Rng,
+) -> Int {
+  proved require left >= 0, right >= 0, 0 <= size <= left + right <= Int.max_value()
+  claim 0 <= result <= left and 0 <= size - result <= right
 
   loop {
     (level_bits, across_bits) = (rng.next(), rng.next())
@@ -90,12 +120,10 @@ inline fn by_rejection(left: Int, right: Int, size: Int, edit rng: Rng) -> Int {
   }
 }
 
-// Draws from a narrow peak, or leaves one whose mean is too large to the plain draw.
+// Draws from a narrow peak.
 simd fn by_heights(left: Int, right: Int, size: Int, mean: F64, width: F64, edit rng: Rng) -> Int {
   proved require left >= 0, right >= 0, 0 <= size <= left + right <= Int.max_value()
   claim 0 <= result <= left and 0 <= size - result <= right
-
-  if mean > largest_mean { return hypergeometric.draw(left, right, size, edit rng) }
 
   heights = Heights.of(left, right, size)
   loop {
@@ -109,6 +137,7 @@ simd fn by_heights(left: Int, right: Int, size: Int, mean: F64, width: F64, edit
       }
     }
 
+    // The heights settle most hopeless tries anyway, so here it's quicker to test for one last.
     if squeeze.is_hopeless(level_bits, across_bits) { continue }
     return hypergeometric.try_once(left, right, size, level_bits, across_bits) else continue
   }
