@@ -11,7 +11,7 @@ part ladder, study
 
 import random { Rng }
 import ./sampling/binomial
-import ./sampling/blocks { fits_in }
+import ./sampling/count_lists { fits_in, is_difference }
 import ./sampling/part_sizes
 import ./sampling/quick { draws_made }
 import ./sampling/rung_seeds
@@ -276,7 +276,7 @@ fn Tally.deal(self, sizes: [Int], edit rng: Rng) -> List<Tally<Category>> {
 fn Tally.remove(edit self, part: Tally<Category>) {
   proved require part.is_within(self)
   claim @is_within(old self) and @total == old @total - part.total
-  claim subtotals.is_difference(@counts, old @counts, part.counts)
+  claim is_difference(@counts, old @counts, part.counts)
 
   subtotals.remove(edit @counts, edit @tree, part.counts, part.tree)
   @total = units_left(@total, part.total)

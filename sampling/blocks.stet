@@ -8,6 +8,7 @@ part proofs/blocks
 
 import masks
 import random { Rng }
+import ./count_lists { are_counts, fits_in }
 import ./layouts { Layout, Node }
 import ./quick { draws_made }
 
@@ -168,14 +169,4 @@ pub simd fn pick_one(counts: [Int], edit rng: Rng) -> Int {
   }
 
   start
-}
-
-// Whether none is negative, and their sum fits in an Int.
-pub spec fn are_counts(counts: [Int]) -> Bool {
-  (every count in counts { count >= 0 }) and counts.sum() <= Int.max_value()
-}
-
-// Whether `part` has a count for each of `whole`'s, from 0 up to that one.
-pub spec fn fits_in(part: [Int], whole: [Int]) -> Bool {
-  part.size == whole.size and every at in 0..whole.size { 0 <= part[at] <= whole[at] }
 }

@@ -7,7 +7,7 @@
 part proofs/sparse
 
 import random { Rng }
-import ./blocks { are_counts }
+import ./count_lists { are_counts }
 import ./subtotals
 
 pub data Cell { position: Int, count: Int }

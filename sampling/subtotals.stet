@@ -11,7 +11,8 @@
 part proofs/subtotals
 
 import random { Rng }
-import ./blocks { are_counts, fits_in }
+import ./blocks
+import ./count_lists { are_counts, fits_in, is_difference }
 import ./quick { draws_made }
 
 const counts_per_cache_line = 8
@@ -215,10 +216,4 @@ spec fn add_up_to(subtotals: [Int], counts: [Int]) -> Bool {
   subtotals[0] == counts[..middle].sum()
     and add_up_to(subtotals[1..fork], counts[..middle])
     and add_up_to(subtotals[fork..], counts[middle..])
-}
-
-pub spec fn is_difference(rest: [Int], whole: [Int], part: [Int]) -> Bool {
-  rest.size == whole.size
-    and rest.size == part.size
-    and every at in 0..rest.size { rest[at] == whole[at] - part[at] }
 }
