@@ -354,19 +354,6 @@ fn Study.pick(self, take depths: Tally<Text>, edit rng: Rng) -> Study<Category> 
   Study { names: @names, total: depths.total, depths, samples }
 }
 
-// Study's claims rule out the panics in these two, which are here for the same reason as
-// count_at's.
-fn Study.find(self, sample: Str) -> read Sample? {
-  at = try @depths.names.position(sample)
-  if at >= @samples.size { panic("every name has a sample") }
-  @samples[at]
-}
-
-fn Study.category_at(self, position: Int) -> read Category {
-  if not (0 <= position < @names.size) { panic("every position has a category") }
-  @names.key_at(position)
-}
-
 fn Study.tally(self, take counts: List<Int>, total: Int) -> Tally<Category> {
   proved require counts.size == @names.size, is_table(counts), total == counts.sum()
 

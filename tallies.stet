@@ -2,12 +2,14 @@
 //
 // The claims against panics leave out deep recursion. Each recursion halves a list, so none is more
 // than about 50 calls deep.
+//
+// Before you change generic code here or in a part, read the top of user_release.stet.
 
 pub module
 
 must only panic explicitly
 
-part ladder, study
+part ladder, study, user_release
 
 import random { Rng }
 import ./sampling/binomial
@@ -21,7 +23,7 @@ import ./sampling/subtotals
 // Every part takes memory, even an empty one, and running out would end the caller's program.
 const most_even_parts = 10_000_000
 
-// A table of counts. It never changes once it's made.
+// A table of counts. It never changes once a caller has it.
 //
 // Compare two by `to_map()`. It isn't `Equal`, because `==` would ignore the order of the names but
 // not of the counts, and so take a: 1, b: 2 for b: 1, a: 2.
@@ -138,10 +140,6 @@ pub fn Tally.to_map(take self) -> Map<Category, Int> {
   for at in 0..named.size { named.value_at(at) = count_at(counts, at) }
   named
 }
-
-// Tally's claims rule this panic out. A plain index would be rejected in a user's release, where
-// the guards of generic code have to be proved without those claims.
-fn count_at(counts: [Int], at: Int) -> Int { counts.get(at) else panic("every name has a count") }
 
 // Picks exactly `size` units without putting any back. Every set of that many is equally likely.
 pub fn Tally.subsample(self, size: Int, edit rng: Rng) -> Tally<Category> fails Refusal {
@@ -273,6 +271,9 @@ fn Tally.deal(self, sizes: [Int], edit rng: Rng) -> List<Tally<Category>> {
   parts
 }
 
+// Takes a part's units out of this table. It's the only edit to one, and no caller can see it. It's
+// private, and a draw only uses it on a working copy that it hasn't yet returned. A copy has its
+// own counts and tree, and shares only the names, which this leaves alone.
 fn Tally.remove(edit self, part: Tally<Category>) {
   proved require part.is_within(self)
   claim @is_within(old self) and @total == old @total - part.total
@@ -280,13 +281,6 @@ fn Tally.remove(edit self, part: Tally<Category>) {
 
   subtotals.remove(edit @counts, edit @tree, part.counts, part.tree)
   @total = units_left(@total, part.total)
-}
-
-// This is kept out of generic code, where a user's release couldn't prove that it fits.
-fn units_left(total: Int, taken: Int) -> Int {
-  proved require 0 <= taken <= total
-
-  total - taken
 }
 
 // Whether this table has the same categories as `whole`, in the same order, and no more of any.

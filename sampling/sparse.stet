@@ -1,8 +1,7 @@
 // The samples of a study. Each keeps only its non-zero counts, and knows a category by its position
 // among the study's.
 //
-// A study's arithmetic is here and not in generic code, where a user's release couldn't prove its
-// guards.
+// A study's arithmetic is here to keep it out of generic code, as user_release.stet explains.
 
 part proofs/sparse
 

@@ -1,6 +1,6 @@
 #!/bin/sh
 # Adds the package to a new project, and releases a program that makes every kind of draw. A user's
-# release proves the guards of generic code again for its own types, and can fail where ours passes.
+# release can fail where ours passes, as user_release.stet explains.
 # The program has claims too, which have to be proved from what the package makes public.
 set -e
 
