@@ -1,6 +1,8 @@
 // The package's rules as a user sees them: from the map that goes in to the counts that `get` finds
 // by name. This file is only here for its proofs, and the package's users can't import it.
 
+part proved_calls
+
 import random { Rng }
 import ./tallies { IfShallow, Study, Tally, from_map, from_tables, is_table }
 
@@ -52,6 +54,14 @@ pub proof fn what_is_sum_of_means(a: Map<Text, Int>, b: Map<Text, Int>, whole: M
       and every at, count in whole.values() { a.values()[at] + b.values()[at] == count })
 }
 
+// Whatever `ladder` draws can be added to.
+pub fn add_to_drawn_ladder(words: Tally<Text>, sizes: [Int], size: Int, edit rng: Rng) {
+  claim if 0 <= size <= words.total { succeeds }
+
+  rungs = words.ladder(sizes, edit rng) catch _ { return }
+  _ = words.add_rung(rungs, size, edit rng)
+}
+
 // What a study's `is_within`, `is_sum_of` and `holds_any` mean, for the counts that `get` finds.
 pub proof fn a_draw_never_has_more_in_a_sample(
   part: Study<Text>,
@@ -91,60 +101,4 @@ pub proof fn a_study_loses_no_category(tables: [(Text, Tally<Text>)], word: Text
   claim if from_tables(tables) returns study {
     study.categories().has(word) == any entry in tables { entry.1.categories().has(word) }
   }
-}
-
-// Generic code is proved for the types that it's called with, so these make each call with Text.
-// A claim here would miss the calls after a refusal, so each call has its own.
-pub fn read_words(words: Tally<Text>, word: Text) {
-  _ = (words.categories(), words.get(word), words.to_map())
-}
-
-pub fn draw_words(
-  words: Tally<Text>,
-  number: Int,
-  sizes: [Int],
-  chance: F64,
-  weights: [F64],
-  edit rng: Rng,
-) {
-  _ = words.subsample(number, edit rng)
-  _ = words.thin(chance, edit rng)
-  _ = words.ladder(sizes, edit rng)
-  _ = words.split(sizes, edit rng)
-  _ = words.split_evenly(number, edit rng)
-  _ = words.split_by_weights(weights, edit rng)
-}
-
-pub fn add_rung_of_words(words: Tally<Text>, rungs: [Tally<Text>], size: Int, edit rng: Rng) {
-  _ = words.add_rung(rungs, size, edit rng)
-}
-
-// Whatever `ladder` draws can be added to.
-pub fn add_to_drawn_ladder(words: Tally<Text>, sizes: [Int], size: Int, edit rng: Rng) {
-  claim if 0 <= size <= words.total { succeeds }
-
-  rungs = words.ladder(sizes, edit rng) catch _ { return }
-  _ = words.add_rung(rungs, size, edit rng)
-}
-
-pub fn make_study(tables: [(Text, Tally<Text>)]) { _ = from_tables(tables) }
-
-pub fn read_study(study: Study<Text>, sample: Text, word: Text) {
-  _ = (study.sample_names(), study.categories(), study.depth_of(sample), study.get(sample, word))
-  _ = (study.table_of(sample), study.non_empty(sample), study.pooled())
-  _ = study.without_empty_categories()
-}
-
-pub fn draw_from_study(
-  study: Study<Text>,
-  number: Int,
-  if_shallow: IfShallow,
-  chance: F64,
-  weights: [F64],
-  edit rng: Rng,
-) {
-  _ = study.even_depth(number, if_shallow, edit rng)
-  _ = study.subsample(number, edit rng)
-  _ = study.thin(chance, edit rng)
-  _ = study.split_by_weights(weights, edit rng)
 }

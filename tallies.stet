@@ -3,7 +3,8 @@
 // The claims against panics leave out deep recursion. Each recursion halves a list, so none is more
 // than about 50 calls deep.
 //
-// Before you change generic code here or in a part, read the top of user_release.stet.
+// Before you change generic code here or in a part, read the top of user_release.stet. A new
+// call also has to be added to proved_calls.stet, or it isn't proved for Text.
 
 pub module
 
