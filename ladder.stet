@@ -110,6 +110,9 @@ fn place_for<Category: Key + Copy + Owned>(rungs: [Tally<Category>], size: Int) 
   claim result == rungs.count(rung => rung.total >= size)
   claim every at, rung in rungs { (rung.total >= size) == (at < result) }
 
+  // A user's release needs this bound by itself, for the `insert` in `add_rung`.
+  claim result <= rungs.size
+
   place = rungs.find_where(rung => rung.total < size) else rungs.size
   prove every at, rung in rungs { (rung.total >= size) == (at < place) }
   prove rungs[..place].count(rung => rung.total >= size) == place

@@ -9,6 +9,8 @@
 // - Leave arithmetic that could overflow to a function that isn't generic, such as `units_left` or
 //   those of sampling/sparse.stet.
 // - Give each helper that it calls a `proved require`, since a plain `require` is a guard too.
+// - If a guard relies on a helper's result, have the helper claim just that bound, as `place_for`
+//   does. A longer claim that implies it isn't used.
 //
 // `stet prove` and `stet test` can both pass after a slip, and only slow/release_a_user.sh would
 // notice it. Run that after any change to generic code, and add each new call to its program.
