@@ -1,8 +1,20 @@
 # tallies
 
-A Stet package that subsamples, thins and splits tables of counts, such as words, votes or genes. It never lists the units, so its time depends on the number of categories even when they hold billions. It also lines up many tables as a [study](#studies), and brings them to one depth.
+This Stet package draws at random from tables of counts, such as words, votes or genes. Use it to take a subsample of a table, thin it, split it into parts, or make a ladder of ever smaller subsamples. It never lists the units that a table counts, so its time depends on the number of categories even when they hold billions. It also lines up many tables as a [study](#studies), and brings them to one depth.
 
-Add it to your project with `stet add PATH/TO/THIS/FOLDER local/tallies`, and then:
+It's [proved](#whats-proved) that a draw has the size that you asked for, that it never takes more than a category holds, and that a split's parts add back. That draws are fair and quick is [only tested](#whats-only-tested).
+
+## A first subsample
+
+Make a project, and add the package to it.
+
+```sh
+stet new words tool empty
+cd words
+stet add PATH/TO/THIS/FOLDER local/tallies
+```
+
+Save this program as src/main.stet. It draws a billion words from a corpus of about six billion.
 
 ```stet
 import random
@@ -21,7 +33,14 @@ fn main() {
 }
 ```
 
-demo/main.stet shows more. Build and run it with `stet build demo/main.stet -o tmp/demo && tmp/demo`.
+Run it with `stet run src/main.stet`, and it prints this:
+
+```text
+the: 998334268
+otter: 1665732
+```
+
+That program is demo/first.stet in this folder, and demo/main.stet shows more of the calls. To run one here, use `stet run demo/main.stet`.
 
 ## Calls
 
@@ -177,7 +196,7 @@ These hold for every table and every seed, whenever a call returns.
 - However many units there are, a call makes at most two hypergeometric draws for each category, times the number of tables that it draws. A thinning adds at most one binomial draw, and a split by weights one for each weight. `add_rung` takes exactly one number from your generator, to seed one of its own. Nothing else takes numbers from yours.
 - No call panics, whatever its arguments.
 
-And these hold for every study.
+These hold for every study.
 
 - A study has its tables' names in their order, their categories in order of first appearance, and exactly their counts. The depths, the total, `table_of`, `non_empty` and `pooled` all agree with `get`.
 - A draw keeps the categories, and never takes more than a sample holds of one. A subsample, a thinning and each part of a split keep all of the samples, in order.
@@ -193,7 +212,7 @@ Studies have `is_within` and `is_sum_of` too, which compare sample by sample. A 
 
 A function that calls the package can `claim never panics except ["deep recursion"]`, but a file that says `must not panic` can't use it.
 
-Where the proofs stop:
+### Where the proofs stop
 
 - They don't say that a draw is fair, or that a thinning or a split by weights gives about the share that you asked for. That's only tested, as is the cost of a study's draws.
 - They're checked for categories of Text. Other types run the same code.
@@ -202,13 +221,46 @@ Where the proofs stop:
 
 ## What's only tested
 
-- **Fairness.** Every kind of draw is compared with a model that lists every way to deal a small table's or study's units. That includes ladders whose rungs are added in every order, with the generator carried on, new or started again from an earlier rung's seed, and the independence of an even depth's samples. Larger draws, up to 2^63 - 1 units, are compared with exact chances or a bell curve. The chance that's given to each count is checked directly too, against exact ratios or, in the widest peaks, Stirling's series. Chances are worked out in 64-bit floats, so they're subject to rounding.
-- **That the shortcuts change no draw.** Most tries are settled by quick bounds. Their limits are derived by hand for wide peaks, in sampling/squeeze.stet, and otherwise measured. They're checked against exact chances up to a mean of 10 billion, past which they aren't used, and by tries that are aimed at the close cases.
-- **That a seed keeps its draws.** Every kind of draw is compared with a plain version, which shares only its logarithms with the package, and with digests of what it drew in the first version that had it, or for `add_rung`, when its draws changed.
-- **Time.** Tests limit the average tries of a draw, and the random numbers that a call uses for each category. test/time.stet times every kind of draw on six patterns of counts, up to the largest, and fails if one takes 40 times as long as it does on small counts.
-- **An added rung's cost.** test/large_ladder.stet fails if adding one to ten rungs of a million categories takes 2 seconds.
-- **That a map's past costs nothing.** test/once_large_map.stet draws from small tables whose maps once had room for 2 million words. It fails if reading back 100,000 draws takes 2 seconds, or keeping 200 takes 300 MB.
-- **That a huge number doesn't use up memory.** Every call that takes a size, a depth or a number of parts is tried on a small table with ones from 2^24 - 1 up, and has to answer or refuse within a test's memory. test/most_parts.stet makes 10,000,000 parts.
-- **A study's cost.** test/large_study.stet fails if its job takes 10 seconds or 1 GB. test/study_cost.stet puts a time limit on 300,000 samples of 900,000 categories with the largest total, and on reading a few units that were drawn from a million categories.
-- **That a program which imports the package can be released,** with claims of its own. slow/release_a_user.sh releases one. That can take two minutes, so it's run by hand.
-- Which `Refusal` or `StudyRefusal` an invalid request gets, such as which shallow sample it names, whether `add_rung` reports a bad size or a `BadRung`, and each one's message.
+### Draws are fair
+
+- Every kind of draw from a small table or study is compared with a model that lists every way to deal its units. That includes the independence of an even depth's samples. It also includes ladders whose rungs are added in every order, with the generator carried on, new or started again from an earlier rung's seed.
+- Larger draws, up to 2^63 - 1 units, are compared with exact chances or a bell curve.
+- The chance that's given to each count is checked directly, against exact ratios or, in the widest peaks, Stirling's series. Chances are worked out in 64-bit floats, so they're subject to rounding.
+
+### A seed keeps its draws
+
+- Every kind of draw is compared with a plain version, which shares only its logarithms with the package. It's also compared with digests of what it drew in the first version that had it, or for `add_rung`, when its draws changed.
+- The shortcuts that settle most tries change no draw. Their limits are derived by hand for wide peaks, in sampling/squeeze.stet, and otherwise measured. They're checked against exact chances up to a mean of 10 billion, past which they aren't used, and by tries that are aimed at the close cases.
+
+### Time and memory stay small
+
+- Huge counts don't slow a draw down. Tests limit the average tries of a draw, and the random numbers that a call uses for each category. test/time.stet times every kind of draw on six patterns of counts, up to the largest, and fails if one takes 40 times as long as it does on small counts.
+- A huge request doesn't use up memory. Every call that takes a size, a depth or a number of parts is tried on a small table with ones from 2^24 - 1 up, and has to answer or refuse within a test's memory. test/most_parts.stet makes 10,000,000 parts.
+- A table costs no more if its map was once large. test/once_large_map.stet draws from small tables whose maps once had room for 2 million words. It fails if reading back 100,000 draws takes 2 seconds, or keeping 200 takes 300 MB.
+- Adding a rung is quick. test/large_ladder.stet fails if adding one to ten rungs of a million categories takes 2 seconds.
+- A study's cost doesn't grow with samples times categories. test/large_study.stet fails if its job takes 10 seconds or 1 GB. test/study_cost.stet puts a time limit on 300,000 samples of 900,000 categories with the largest total, and on reading a few units that were drawn from a million categories.
+
+### A refusal gives the right reason
+
+Tests check which `Refusal` or `StudyRefusal` an invalid request gets, and each one's message. That includes which shallow sample is named, and whether `add_rung` reports a bad size or a `BadRung`.
+
+### Your program can be released
+
+slow/release_a_user.sh releases a program that imports the package and has claims of its own.
+
+## Where things are
+
+The calls are in tallies.stet and its parts ladder.stet and study.stet, each with its claims. proved.stet proves the rules that take several calls to state. A new call has to be added to proved_calls.stet, and has to follow the rules at the top of user_release.stet.
+
+A call checks its request, and then goes down through sampling/.
+
+1. It settles the size of each table that it draws. A thinning asks binomial.stet for that, and an even or weighted split asks part_sizes.stet. An added rung gets its generator from rung_seeds.stet, and a study draws each sample through sparse.stet.
+2. subtotals.stet descends the upper levels of the tree, and blocks.stet the lowest ones.
+3. At each node, quick.stet draws how many of the picks fall on the left. It settles most tries by squeeze.stet or heights.stet.
+4. Huge means and doubtful tries go on to hypergeometric.stet. Like binomial.stet, that draws by rejection.stet and logarithms.stet.
+
+The tests are in three folders, apart from each module's own, which are in the .tests file beside it.
+
+- tests/ checks the answers of the public calls, and `stet test` runs it. Its inputs, checks and slow models are in tests/support/.
+- test/ has scripts that are built as real programs, to try the largest inputs and to measure time and memory. `stet test --scripts` runs those too.
+- slow/ has the script that releases a user's program. It can take two minutes, so nothing runs it for you. Run it by hand after any change to generic code.
